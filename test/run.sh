@@ -1,0 +1,6 @@
+#!/bin/sh
+set -eu
+# Runs the built program, $PROGRAM, in an empty folder.
+
+"$PROGRAM" > out
+grep -qF '1 m, and 10 in 10' out

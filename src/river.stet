@@ -35,7 +35,15 @@ pub table chance_of_rise(ants: Ants, thunder: Thunder) -> Tenths {
 // After the crest, the pod gets one week of each of `turned` and `draining`.
 pub type Stage = rising(Signs) | turned | draining | dry
 
-// The luck that a week's river needs: `current` moves it, and the others choose the next signs.
+// The ways into the deep forest, which driftwood chokes once the water starts to fall. A channel's
+// `width` is how many tenths safer it is than the bare chance that the river turns.
+pub table Channel | title: Str   | width: Tenths | risk_once_turned: Tenths {
+  sleeve          | "the Sleeve" | 6             | 4
+  needle          | "the Needle" | 1             | 7
+}
+
+// The luck that a week's river needs. `current` moves it and closes its channels, and the others
+// choose the next signs.
 pub data Weather { current: Roll, ants: Roll, thunder: Roll }
 
 pub fn Weather.draw(edit rng: random.Rng) -> Weather {
@@ -49,7 +57,8 @@ pub type River {
   pub readonly level: Height,
   pub readonly crest: Height,  // The highest that it has been this year.
   pub readonly stage: Stage,
-  swell: Height,  // About where the ants lose interest. The player never sees it.
+  closed: [Bool; 2] = [false; 2],  // By Channel.
+  swell: Height,                   // About where the ants lose interest. The player never sees it.
 }
   claim @level <= @crest
   claim match @stage {
@@ -95,6 +104,21 @@ pub fn River.chance_of_rise(self) -> Tenths {
   if @stage is :rising(signs) { chance_of_rise(signs.ants, signs.thunder) } else { 0 }
 }
 
+pub fn River.is_open(self, channel: Channel) -> Bool { not @closed[Int(channel)] }
+
+// The chance that an open channel closes at the end of this week, or none if it gives no warning.
+pub fn River.warning(self, channel: Channel) -> Tenths? {
+  claim if result is some(risk) { risk > 0 and @is_open(channel) }
+
+  risk = match @stage {
+    :rising(_) => 10 - @chance_of_rise() - channel.width
+    :turned => channel.risk_once_turned
+    :draining | :dry => 10
+  }
+
+  if @is_open(channel) and risk > 0 { risk } else { none }
+}
+
 pub fn River.flow(edit self, weather: Weather) {
   claim (@level > old @level) == odds.comes_good((old self).chance_of_rise(), weather.current)
   claim if old @stage is :rising(signs) and @level > old @level {
@@ -102,6 +126,23 @@ pub fn River.flow(edit self, weather: Weather) {
   }
 
   claim @crest == max(old @crest, @level)
+
+  // A channel closes at exactly the odds of its warning, so never without one, and never while the
+  // water is still climbing.
+  claim every channel: Channel {
+    @is_open(channel) == match (old self).warning(channel) {
+      some(risk) => not odds.goes_wrong(risk, weather.current)
+      none => (old self).is_open(channel)
+    }
+  }
+
+  claim if @level > old @level { @closed == old @closed }
+
+  for channel in Channel.all {
+    if @warning(channel) is some(risk) and odds.goes_wrong(risk, weather.current) {
+      @closed[Int(channel)] = true
+    }
+  }
 
   match @stage {
     :rising(signs) if odds.comes_good(@chance_of_rise(), weather.current) => {

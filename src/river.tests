@@ -37,3 +37,23 @@ test "over many floods, the river rises as often as the signs say" {
     expect (100 * rises[chance] / weeks[chance] - 10 * chance).abs() <= 3
   }
 }
+
+test "the Needle warns first, and both channels warn as the forest drains" {
+  var river = River.new(6, parched), warnings = List<(Int, Int)>()
+  while river.stage is not :dry {
+    warnings.push((river.warning(:sleeve) else 0, river.warning(:needle) else 0))
+    river.flow(Weather { ..parched, current: if river.level == 6 { 4 } else { 0 } })
+  }
+
+  expect warnings == [(0, 0), (0, 0), (0, 0), (0, 0), (0, 5), (0, 5), (4, 7), (10, 10)]
+  expect not river.is_open(:sleeve) and not river.is_open(:needle)
+}
+
+test "a channel that gave no warning is still open next week" (swell: Height, weeks: [Weather]) {
+  var river = River.new(swell, wet)
+  for weather in weeks {
+    quiet = Channel.all.filter(channel => river.is_open(channel) and river.warning(channel) is none)
+    river.flow(weather)
+    expect quiet.all(channel => river.is_open(channel))
+  }
+}

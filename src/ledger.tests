@@ -1,16 +1,7 @@
-import ./river { Weather }
-
-fn water_at(level: Height) -> River {
-  calm = Weather { current: 0, ants: 5, thunder: 0 }
-  var water = River.new(river.top, calm)
-  while water.level < level { water.flow(calm) }
-  water
-}
+import ./fixtures { stores, water_at }
 
 fn kettle_wedged_at(level: Height) -> Ledger {
-  var ledger = Ledger.new()
-  ledger.begin_flood(1)
-  ledger.pinch(:kettle)
+  var ledger = stores([:kettle])
   ledger.wedge(:kettle, :kapok, water_at(level), false)
   ledger
 }

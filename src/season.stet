@@ -1,0 +1,154 @@
+// One wet season, a week at a time. The pod works at the waterline that the player was shown, and
+// only then does the river move.
+import random
+import ./ledger { Ledger, Place, Stash, Tree }
+import ./loot { Loot }
+import ./odds { Roll, Tenths }
+import ./pod { Dolphin, Task }
+import ./river { Channel, Height, River, Weather }
+
+// Every week uses the same number of rolls, so a seed gives the same river whatever the pod does.
+pub data Luck { weather: Weather, pinches: [Roll; pod.size] }
+
+pub fn Luck.draw(edit rng: random.Rng) -> Luck {
+  var pinches: [Roll; pod.size] = [0; pod.size]
+  for edit face in pinches { face = odds.roll(edit rng) }
+  Luck { weather: Weather.draw(edit rng), pinches }
+}
+
+pub type Refusal =
+  | not_in_camp(Loot)
+  | not_in_hoard(Loot)
+  | not_at_waterline(Loot)
+  | fork_is_taken(Tree, Loot)
+  | spoken_for(Loot, Dolphin)
+
+pub type Event =
+  | pinched(Dolphin, Loot)
+  | fumbled(Dolphin, Loot)
+  | wedged(Dolphin, Loot, Tree)
+  | fetched(Dolphin, Loot)
+  | floated(Loot)
+
+pub type Season {
+  pub readonly river: River,
+  pub readonly ledger: Ledger,
+  pub readonly week: Int = 1,
+  pub readonly jumpiness: Size = 0,  // How many dolphins raided the camp last week.
+  tasks: [Task; pod.size] = [:fish; pod.size],
+}
+
+pub fn Season.new(take water: River, take ledger: Ledger) -> Season {
+  Season { river: water, ledger }
+}
+
+pub fn Season.task(self, dolphin: Dolphin) -> Task { @tasks[Int(dolphin)] }
+
+pub fn Season.chance_to_pinch(self, dolphin: Dolphin, item: Loot) -> Tenths {
+  (item.ease + dolphin.knack - @jumpiness).clamp(0, 10)
+}
+
+// Why this dolphin can't be given this task in place of the one that it has.
+pub fn Season.refusal(self, dolphin: Dolphin, task: Task) -> Refusal? {
+  item = try task.item()
+  match task {
+    :pinch(_) if @ledger.place(item) != :camp => return :not_in_camp(item)
+    :wedge(_, _) if @ledger.place(item) != :hoard => return :not_in_hoard(item)
+    :wedge(_, tree) => if @ledger.occupant(tree, @river.level) is some(occupant) {
+      return :fork_is_taken(tree, occupant)
+    }
+    :fetch(_) if not @is_at_waterline(item) => return :not_at_waterline(item)
+    else => {}
+  }
+
+  for other in Dolphin.all {
+    if other == dolphin { continue }
+    if @task(other).item() == item { return :spoken_for(item, other) }
+    if task is :wedge(_, tree) and @task(other) is :wedge(rival, same) and same == tree {
+      return :fork_is_taken(tree, rival)
+    }
+  }
+
+  none
+}
+
+pub fn Season.is_at_waterline(self, item: Loot) -> Bool {
+  @ledger.place(item) is :wedged(stash) and stash.height == @river.level
+}
+
+// Nothing moves until the week is played, so an order can be changed freely.
+pub fn Season.assign(edit self, dolphin: Dolphin, task: Task) {
+  claim identical(self, Season { ..old self, tasks: @tasks })
+  claim if fails { @tasks == old @tasks } else { @task(dolphin) == task }
+
+  if @refusal(dolphin, task) is some(reason) { fail reason }
+  @tasks[Int(dolphin)] = task
+}
+
+// Whatever went into a tree or came out of one did so at this height.
+spec fn moved_at(level: Height, before: Place, after: Place) -> Bool {
+  before == after
+    or ((if before is :wedged(stash) { stash.height == level })
+      and (if after is :wedged(stash) { stash.height == level }))
+}
+
+// The old triumph was under this much water.
+spec fn drowned(level: Height, before: Place) -> Bool {
+  before is :wedged(stash) and stash.is_old and stash.height < level
+}
+
+pub fn Season.play_week(edit self, luck: Luck) -> List<Event> {
+  claim every item: Loot {
+    moved_at(old @river.level, (old @ledger).place(item), @ledger.place(item))
+      or (drowned(@river.level, (old @ledger).place(item)) and @ledger.place(item) == :adrift)
+  }
+
+  var events = List<Event>()
+  for dolphin in Dolphin.all {
+    invariant every item: Loot {
+      moved_at(@river.level, (old @ledger).place(item), @ledger.place(item))
+    }
+
+    if @carry_out(dolphin, luck.pinches[Int(dolphin)]) is some(event) { events.push(event) }
+  }
+
+  @river.flow(luck.weather)
+  before = @ledger
+  @ledger.float_loose(@river)
+  for item in Loot.all {
+    if @ledger.place(item) != before.place(item) { events.push(:floated(item)) }
+  }
+
+  @jumpiness = @tasks.count(task => task is :pinch(_))
+  @tasks = [:fish; pod.size]
+  @week += 1
+  events
+}
+
+fn Season.carry_out(edit self, dolphin: Dolphin, face: Roll) -> Event? {
+  claim identical(self, Season { ..old self, ledger: @ledger })
+  claim every item: Loot {
+    moved_at(@river.level, (old @ledger).place(item), @ledger.place(item))
+  }
+
+  claim if @task(dolphin) is :pinch(item) and (old @ledger).place(item) == :camp {
+    (@ledger.place(item) == :hoard) == odds.comes_good(@chance_to_pinch(dolphin, item), face)
+  }
+
+  match @task(dolphin) {
+    :fish => none
+    :pinch(item) if odds.comes_good(@chance_to_pinch(dolphin, item), face) => {
+      @ledger.pinch(item)
+      :pinched(dolphin, item)
+    }
+    :pinch(item) => :fumbled(dolphin, item)
+    :wedge(item, tree) => {
+      @ledger.wedge(item, tree, @river, dolphin.has_flourish)
+      :wedged(dolphin, item, tree)
+    }
+    :fetch(item) => {
+      @ledger.fetch(item, @river)
+      :fetched(dolphin, item)
+    }
+  }
+}

@@ -1,0 +1,59 @@
+import ./fixtures { lucky, season_at, second_season_at, unlucky }
+
+test "a thing is pinched one week, and wedged at the next week's waterline" {
+  var season = season_at(3, [])
+  season.assign(:pipa, :pinch(:kettle))
+  expect season.assign(:tuca, :wedge(:kettle, :fig)) fails :not_in_hoard(:kettle)
+  expect season.play_week(lucky) == [:pinched(:pipa, :kettle)]
+
+  season.assign(:tuca, :wedge(:kettle, :fig))
+  expect season.play_week(lucky) == [:wedged(:tuca, :kettle, :fig)]
+  expect season.river.level == 5
+  expect season.ledger.place(:kettle)
+    == :wedged(Stash { tree: :fig, height: 4, has_flourish: true })
+}
+
+test "a pinch works on as many faces as its odds say" {
+  (dolphin, chance) = each((Dolphin.pipa, 9), (Dolphin.rosa, 7))
+  var successes = 0
+  for face in 0..10 {
+    var season = season_at(1, [])
+    season.assign(dolphin, :pinch(:kettle))
+    expect season.chance_to_pinch(dolphin, :kettle) == chance
+    _ = season.play_week(Luck { ..lucky, pinches: [face; 4] })
+    if season.ledger.place(:kettle) == :hoard { successes += 1 }
+  }
+
+  expect successes == chance
+}
+
+test "each raid makes the camp jumpy for a week" {
+  var season = season_at(1, [])
+  season.assign(:tuca, :pinch(:kettle))
+  season.assign(:rosa, :pinch(:helmet))
+  expect season.play_week(unlucky) == [:fumbled(:tuca, :kettle), :fumbled(:rosa, :helmet)]
+  expect season.chance_to_pinch(:rosa, :kettle) == 5
+  _ = season.play_week(lucky)
+  expect season.chance_to_pinch(:rosa, :kettle) == 7
+}
+
+test "two dolphins can't share a thing or a fork, but one can change its mind" {
+  var season = season_at(3, [:kettle, :boots])
+  season.assign(:tuca, :wedge(:kettle, :fig))
+  expect season.assign(:rosa, :wedge(:kettle, :kapok)) fails :spoken_for(:kettle, :tuca)
+  expect season.assign(:rosa, :wedge(:boots, :fig)) fails :fork_is_taken(:fig, :kettle)
+  season.assign(:tuca, :wedge(:boots, :fig))
+  expect season.assign(:pipa, :pinch(:kettle)) fails :not_in_camp(:kettle)
+}
+
+test "an old triumph can be fetched only in the week that the water reaches it" {
+  var season = second_season_at(4)
+  expect season.assign(:rosa, :fetch(:kettle)) fails :not_at_waterline(:kettle)
+  expect season.play_week(lucky) == []
+  expect season.assign(:tuca, :wedge(:boots, :kapok)) fails :fork_is_taken(:kapok, :kettle)
+
+  var rescued = copy season
+  rescued.assign(:rosa, :fetch(:kettle))
+  expect rescued.play_week(lucky) == [:fetched(:rosa, :kettle)]
+  expect season.play_week(lucky) == [:floated(:kettle)]
+}

@@ -106,6 +106,10 @@ pub fn River.chance_of_rise(self) -> Tenths {
 
 pub fn River.is_open(self, channel: Channel) -> Bool { not @closed[Int(channel)] }
 
+pub fn River.has_closed_since(self, earlier: River, channel: Channel) -> Bool {
+  earlier.is_open(channel) and not @is_open(channel)
+}
+
 // The chance that an open channel closes at the end of this week, or none if it gives no warning.
 pub fn River.warning(self, channel: Channel) -> Tenths? {
   claim if result is some(risk) { risk > 0 and @is_open(channel) }

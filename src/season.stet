@@ -17,6 +17,8 @@ pub fn Luck.draw(edit rng: random.Rng) -> Luck {
 }
 
 pub type Refusal =
+  | in_a_pond(Dolphin)
+  | channel_is_closed(Tree, Channel)
   | not_in_camp(Loot)
   | not_in_hoard(Loot)
   | not_at_waterline(Loot)
@@ -29,6 +31,8 @@ pub type Event =
   | wedged(Dolphin, Loot, Tree)
   | fetched(Dolphin, Loot)
   | floated(Loot)
+  | closed(Channel)
+  | stranded(Dolphin, Channel)
 
 pub type Season {
   pub readonly river: River,
@@ -36,6 +40,7 @@ pub type Season {
   pub readonly week: Int = 1,
   pub readonly jumpiness: Size = 0,  // How many dolphins raided the camp last week.
   tasks: [Task; pod.size] = [:fish; pod.size],
+  ponds: [Channel?; pod.size] = [none; pod.size],
 }
 
 pub fn Season.new(take water: River, take ledger: Ledger) -> Season {
@@ -44,12 +49,40 @@ pub fn Season.new(take water: River, take ledger: Ledger) -> Season {
 
 pub fn Season.task(self, dolphin: Dolphin) -> Task { @tasks[Int(dolphin)] }
 
+// The channel that closed behind this dolphin, if one did.
+pub fn Season.pond(self, dolphin: Dolphin) -> Channel? { @ponds[Int(dolphin)] }
+
+pub fn Season.sulkers(self) -> List<Dolphin> {
+  Dolphin.all.filter(dolphin => @pond(dolphin) is not none)
+}
+
+fn Season.tree_for(self, task: Task) -> Tree? {
+  match task {
+    :fish | :pinch(_) => none
+    :wedge(_, tree) => tree
+    :fetch(item) => if @ledger.place(item) is :wedged(stash) { stash.tree } else { none }
+  }
+}
+
+// The channel that a dolphin has to swim through to do this.
+pub fn Season.route(self, task: Task) -> Channel? { (try @tree_for(task)).channel }
+
+// The chance that this task ends in a pond, or none if it's safe.
+pub fn Season.risk(self, task: Task) -> Tenths? { @river.warning(try @route(task)) }
+
 pub fn Season.chance_to_pinch(self, dolphin: Dolphin, item: Loot) -> Tenths {
   (item.ease + dolphin.knack - @jumpiness).clamp(0, 10)
 }
 
 // Why this dolphin can't be given this task in place of the one that it has.
 pub fn Season.refusal(self, dolphin: Dolphin, task: Task) -> Refusal? {
+  if @pond(dolphin) is not none { return :in_a_pond(dolphin) }
+  if @tree_for(task) is some(tree)
+      and tree.channel is some(channel)
+      and not @river.is_open(channel) {
+    return :channel_is_closed(tree, channel)
+  }
+
   item = try task.item()
   match task {
     :pinch(_) if @ledger.place(item) != :camp => return :not_in_camp(item)
@@ -103,6 +136,15 @@ pub fn Season.play_week(edit self, luck: Luck) -> List<Event> {
       or (drowned(@river.level, (old @ledger).place(item)) and @ledger.place(item) == :adrift)
   }
 
+  // A dolphin is stranded at exactly the odds that its order was given, and at no other time.
+  claim every dolphin: Dolphin {
+    (@pond(dolphin) is not none)
+      == ((old self).pond(dolphin) is not none
+        or ((old self).risk((old self).task(dolphin)) is some(risk)
+          and odds.goes_wrong(risk, luck.weather.current)))
+  }
+
+  start = self
   var events = List<Event>()
   for dolphin in Dolphin.all {
     invariant every item: Loot {
@@ -113,6 +155,19 @@ pub fn Season.play_week(edit self, luck: Luck) -> List<Event> {
   }
 
   @river.flow(luck.weather)
+  for channel in Channel.all {
+    if @river.has_closed_since(start.river, channel) { events.push(:closed(channel)) }
+  }
+
+  for at, edit pond in @ponds {
+    dolphin = Dolphin.all[at]
+    if start.route(start.task(dolphin)) is some(channel)
+        and @river.has_closed_since(start.river, channel) {
+      pond = channel
+      events.push(:stranded(dolphin, channel))
+    }
+  }
+
   before = @ledger
   @ledger.float_loose(@river)
   for item in Loot.all {

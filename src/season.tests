@@ -57,3 +57,40 @@ test "an old triumph can be fetched only in the week that the water reaches it" 
   expect rescued.play_week(lucky) == [:fetched(:rosa, :kettle)]
   expect season.play_week(lucky) == [:floated(:kettle)]
 }
+
+test "a dolphin behind a closing channel is stranded, though its wedge holds" {
+  var season = season_at(5, [:kettle, :boots, :helmet])
+  season.assign(:tuca, :wedge(:kettle, :kapok))
+  season.assign(:rosa, :wedge(:boots, :rubber))
+  expect season.risk(season.task(:tuca)) == 5
+  expect season.risk(season.task(:rosa)) is none
+  expect season.play_week(unlucky) == [
+    :wedged(:tuca, :kettle, :kapok),
+    :wedged(:rosa, :boots, :rubber),
+    :closed(:needle),
+    :stranded(:tuca, :needle),
+  ]
+
+  expect season.sulkers() == [:tuca]
+  expect season.ledger.occupant(:kapok, 5) == :kettle
+  expect season.assign(:tuca, :fish) fails :in_a_pond(:tuca)
+  expect season.assign(:pipa, :wedge(:helmet, :kapok)) fails :channel_is_closed(:kapok, :needle)
+}
+
+test "a rescue runs the same risk, and the thing still reaches the hoard" {
+  var season = second_season_at(5)
+  season.assign(:rosa, :fetch(:kettle))
+  _ = season.play_week(unlucky)
+  expect season.pond(:rosa) == :needle
+  expect season.ledger.place(:kettle) == :hoard
+}
+
+test "a pod that stays in open water is never stranded" {
+  var season = season_at(5, [:kettle])
+  _ = season.play_week(unlucky)
+  _ = season.play_week(unlucky)
+  season.assign(:tuca, :wedge(:kettle, :fig))
+  _ = season.play_week(unlucky)
+  expect season.river.stage == :dry
+  expect season.sulkers() == []
+}

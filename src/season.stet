@@ -16,7 +16,14 @@ pub fn Luck.draw(edit rng: random.Rng) -> Luck {
   Luck { weather: Weather.draw(edit rng), pinches }
 }
 
+pub const full_larder = 10
+pub type Larder = Int where 0 <= it <= full_larder
+
+// From this height the fish scatter through the forest, and are harder to catch.
+pub const scattering_height = 7
+
 pub type Refusal =
+  | too_hungry
   | in_a_pond(Dolphin)
   | channel_is_closed(Tree, Channel)
   | not_in_camp(Loot)
@@ -33,12 +40,15 @@ pub type Event =
   | floated(Loot)
   | closed(Channel)
   | stranded(Dolphin, Channel)
+  | went_hungry
 
 pub type Season {
   pub readonly river: River,
   pub readonly ledger: Ledger,
   pub readonly week: Int = 1,
   pub readonly jumpiness: Size = 0,  // How many dolphins raided the camp last week.
+  pub readonly larder: Larder = 4,
+  pub readonly is_hungry: Bool = false,
   tasks: [Task; pod.size] = [:fish; pod.size],
   ponds: [Channel?; pod.size] = [none; pod.size],
 }
@@ -70,6 +80,24 @@ pub fn Season.route(self, task: Task) -> Channel? { (try @tree_for(task)).channe
 // The chance that this task ends in a pond, or none if it's safe.
 pub fn Season.risk(self, task: Task) -> Tenths? { @river.warning(try @route(task)) }
 
+// What a dolphin catches in a week, before any talent of its own.
+pub fn Season.usual_catch(self) -> Int {
+  if @river.level < scattering_height { 2 } else { 1 }
+}
+
+// The fish that this week's orders would leave over. It's negative if someone would go without.
+// A dolphin in a pond feeds itself.
+pub fn Season.fish_after_supper(self) -> Int {
+  var fish: Int = @larder
+  for dolphin in Dolphin.all {
+    if @pond(dolphin) is not none { continue }
+    if @task(dolphin) == :fish { fish += @usual_catch() + dolphin.extra_fish }
+    fish -= 1
+  }
+
+  fish
+}
+
 pub fn Season.chance_to_pinch(self, dolphin: Dolphin, item: Loot) -> Tenths {
   (item.ease + dolphin.knack - @jumpiness).clamp(0, 10)
 }
@@ -77,6 +105,7 @@ pub fn Season.chance_to_pinch(self, dolphin: Dolphin, item: Loot) -> Tenths {
 // Why this dolphin can't be given this task in place of the one that it has.
 pub fn Season.refusal(self, dolphin: Dolphin, task: Task) -> Refusal? {
   if @pond(dolphin) is not none { return :in_a_pond(dolphin) }
+  if @is_hungry and task != :fish { return :too_hungry }
   if @tree_for(task) is some(tree)
       and tree.channel is some(channel)
       and not @river.is_open(channel) {
@@ -136,6 +165,9 @@ pub fn Season.play_week(edit self, luck: Luck) -> List<Event> {
       or (drowned(@river.level, (old @ledger).place(item)) and @ledger.place(item) == :adrift)
   }
 
+  // A week of fishing always ends a hunger, so the pod can't be stuck in one.
+  claim if (old @tasks).all(task => task == :fish) { not @is_hungry }
+
   // A dolphin is stranded at exactly the odds that its order was given, and at no other time.
   claim every dolphin: Dolphin {
     (@pond(dolphin) is not none)
@@ -173,6 +205,11 @@ pub fn Season.play_week(edit self, luck: Luck) -> List<Event> {
   for item in Loot.all {
     if @ledger.place(item) != before.place(item) { events.push(:floated(item)) }
   }
+
+  fish = start.fish_after_supper()
+  @larder = fish.clamp(0, full_larder)
+  @is_hungry = fish < 0
+  if @is_hungry { events.push(:went_hungry) }
 
   @jumpiness = @tasks.count(task => task is :pinch(_))
   @tasks = [:fish; pod.size]

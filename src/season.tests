@@ -94,3 +94,26 @@ test "a pod that stays in open water is never stranded" {
   expect season.river.stage == :dry
   expect season.sulkers() == []
 }
+
+test "fishing fills the larder, but more slowly at high water" {
+  var season = season_at(1, [])
+  expect season.fish_after_supper() == 9
+  _ = season.play_week(lucky)
+  _ = season.play_week(lucky)
+  expect season.larder == full_larder
+  expect season_at(6, []).fish_after_supper() == 9
+  expect season_at(7, []).fish_after_supper() == 5
+}
+
+test "a pod that misses supper will only fish for a week" {
+  var season = season_at(1, [])
+  for week in 1..=2 {
+    for at, dolphin in Dolphin.all { season.assign(dolphin, :pinch(Loot.all[at])) }
+    expect season.play_week(unlucky).has(:went_hungry) == (week == 2)
+    expect season.larder == 0
+  }
+
+  expect season.assign(:pipa, :pinch(:kettle)) fails :too_hungry
+  _ = season.play_week(lucky)
+  season.assign(:pipa, :pinch(:kettle))
+}

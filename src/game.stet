@@ -1,0 +1,70 @@
+// Seven floods, and the glee that carries from one to the next.
+import random
+import ./glee { Tally }
+import ./ledger { Ledger }
+import ./loot { Flood }
+import ./pod { Dolphin, Task }
+import ./river { River, Weather }
+import ./season { Event, Luck, Season }
+
+// Floods tend to grow, but any one may be two metres more or less than this.
+const usual_swell: [Int; loot.floods] = [7, 7, 8, 8, 9, 10, 11]
+
+pub type Game {
+  pub readonly flood: Flood = 1,
+  pub readonly season: Season,
+  pub readonly glee: Int = 0,      // From the dry seasons so far.
+  pub readonly theories: Int = 0,  // How many of them gave the surveyor something new to explain.
+  rng: random.Rng,
+}
+
+pub fn Game.new(seed: Int) -> Game {
+  var rng = random.new(seed)
+  first = begin_season(1, Ledger.new(), edit rng)
+  Game { season: first, rng }
+}
+
+fn begin_season(flood: Flood, take ledger: Ledger, edit rng: random.Rng) -> Season {
+  swell = usual_swell[flood - 1] + rng.between(-2, 2)
+  ledger.begin_flood(flood)
+  Season.new(River.new(swell, Weather.draw(edit rng)), ledger)
+}
+
+pub fn Game.is_dry(self) -> Bool { @season.river.stage == :dry }
+pub fn Game.is_over(self) -> Bool { @is_dry() and @flood == loot.floods }
+
+// What the trees would earn if the forest drained now.
+pub fn Game.tally(self) -> Tally {
+  glee.tally(@season.ledger, dolphin => @season.pond(dolphin) is not none)
+}
+
+pub fn Game.has_new_stash(self) -> Bool {
+  @season.ledger.stashes().any(((_, stash)) => not stash.is_old)
+}
+
+pub fn Game.assign(edit self, dolphin: Dolphin, task: Task) {
+  require not @is_dry()
+
+  @season.assign(dolphin, task)
+}
+
+pub fn Game.play_week(edit self) -> List<Event> {
+  require not @is_dry()
+  claim @glee >= old @glee
+
+  events = @season.play_week(Luck.draw(edit @rng))
+  if @is_dry() {
+    @glee += @tally().earned
+    if @has_new_stash() { @theories += 1 }
+  }
+
+  events
+}
+
+// The new flood frees anyone who was in a pond.
+pub fn Game.next_flood(edit self) {
+  require @is_dry(), not @is_over()
+
+  @flood += 1
+  @season = begin_season(@flood, @season.ledger, edit @rng)
+}

@@ -1,0 +1,30 @@
+// What a dry season is worth to the pod.
+import ./ledger { Ledger, Stash }
+import ./loot { Loot }
+import ./pod { Dolphin }
+
+// A flourish counts as one more star, and a joke is twice as good the first time.
+pub fn of_stash(item: Loot, stash: Stash) -> Size {
+  stars = item.worth + if stash.has_flourish { 1 } else { 0 }
+  stash.height * stars * stash.tree.fame * if stash.is_old { 1 } else { 2 }
+}
+
+pub proof fn higher_is_better(item: Loot, low: Stash, high: Stash) {
+  require high == Stash { ..low, height: high.height }, high.height > low.height
+  claim of_stash(item, high) > of_stash(item, low)
+}
+
+// What this dolphin's sulk costs, out of all that the trees earned. It rounds in the pod's favor.
+pub fn lost_to_sulk(dolphin: Dolphin, gross: Size) -> Size { gross * dolphin.sulk / 100 }
+
+pub data Tally { gross: Size, earned: Int }
+
+pub fn tally(ledger: Ledger, is_sulking: fn(Dolphin) -> Bool) -> Tally {
+  // Even a whole pod in ponds can't eat into the glee of earlier years.
+  claim 0 <= result.earned <= result.gross
+
+  gross = ledger.stashes().sum(((item, stash)) => of_stash(item, stash))
+  lost =
+    Dolphin.all.sum(dolphin => if is_sulking(dolphin) { lost_to_sulk(dolphin, gross) } else { 0 })
+  Tally { gross, earned: gross - lost }
+}

@@ -3,4 +3,4 @@ set -eu
 # Runs the built program, $PROGRAM, in an empty folder.
 
 "$PROGRAM" > out
-grep -qF '1 m, and 10 in 10' out
+grep -qF '1 m ~~~~~|' out

@@ -1,0 +1,104 @@
+// Turns a typed line into commands. It knows the game's words, but nothing of its state.
+import ./ledger { Tree }
+import ./loot { Loot }
+import ./pod { Dolphin, Task }
+
+// An order that names no dolphin goes to the best one that's free.
+pub type Command = order(Dolphin?, Task) | go | leave | look | ledger | pod | help | quit
+
+pub type Mistake =
+  | unknown_word(Text)
+  | unknown_item(Text)
+  | unknown_tree(Text)
+  | ambiguous(Text, List<Text>)
+  | usage(Text)
+  | not_last
+
+// `leave` and `quit` have no short form, since they can't be taken back.
+table Verb | short: Str? | usage: Str {
+  pinch    | "p"         | "pinch THING"
+  wedge    | "w"         | "wedge THING TREE"
+  fetch    | "f"         | "fetch THING"
+  fish     | none        | "DOLPHIN fish"
+  go       | "g"         | "go"
+  leave    | none        | "leave"
+  look     | "l"         | "look"
+  ledger   | none        | "ledger"
+  pod      | none        | "pod"
+  help     | "?"         | "help"
+  quit     | none        | "quit"
+}
+
+const filler: List<Text> = ["the", "in", "into", "up"]
+
+pub fn Command.ends_the_line(self) -> Bool { self is :go | :leave | :quit }
+
+pub fn parse(line: Str) -> List<Command> {
+  // Nothing can be ordered for a week whose warnings haven't been shown yet.
+  claim if succeeds {
+    every at in 0..result.size - 1 { not result[at].ends_the_line() }
+  }
+
+  var commands = List<Command>()
+  for phrase in line.lower_ascii().split(',') {
+    invariant every at in 0..commands.size - 1 { not commands[at].ends_the_line() }
+
+    words = phrase.words().filter(word => not filler.any(each => each == word))
+    if words.is_empty() { continue }
+    if commands.last() is some(last) and last.ends_the_line() { fail Mistake.not_last }
+    commands.push(parse_phrase(words))
+  }
+
+  commands
+}
+
+fn find_verb(word: Str) -> Verb? {
+  Verb.all.first_where(verb => verb.name == word or verb.short == word)
+}
+
+fn parse_phrase(words: [Str]) -> Command {
+  require not words.is_empty()
+
+  if find_verb(words[0]) is some(verb) { return parse_verb(none, verb, words[1..]) }
+  dolphin =
+    complete(words[0], Dolphin.all, each => each.name) else fail Mistake.unknown_word(words[0])
+  word = words.get(1) else fail Mistake.usage("{dolphin.name} fish, pinch, wedge or fetch")
+  verb = find_verb(word) else fail Mistake.unknown_word(word)
+  parse_verb(dolphin, verb, words[2..])
+}
+
+fn parse_verb(dolphin: Dolphin?, verb: Verb, rest: [Str]) -> Command {
+  is_bare = dolphin is none and rest.is_empty()
+  match verb {
+    :pinch if rest is [item] => :order(dolphin, :pinch(parse_item(item)))
+    :wedge if rest is [item, tree] => :order(dolphin, :wedge(parse_item(item), parse_tree(tree)))
+    :fetch if rest is [item] => :order(dolphin, :fetch(parse_item(item)))
+    :fish if dolphin is not none and rest.is_empty() => :order(dolphin, :fish)
+    :go if is_bare => :go
+    :leave if is_bare => :leave
+    :look if is_bare => :look
+    :ledger if is_bare => :ledger
+    :pod if is_bare => :pod
+    :help if is_bare => :help
+    :quit if is_bare => :quit
+    else => fail Mistake.usage(verb.usage)
+  }
+}
+
+fn parse_item(word: Str) -> Loot {
+  complete(word, Loot.all, item => item.name) else fail Mistake.unknown_item(word)
+}
+
+fn parse_tree(word: Str) -> Tree {
+  complete(word, Tree.all, tree => tree.name) else fail Mistake.unknown_tree(word)
+}
+
+// Finds the one choice whose name begins with this word.
+fn complete<T: Copy>(word: Str, choices: [T], name: fn(T) -> Text) -> T? {
+  matches = choices.filter(choice => name(choice).starts_with(word))
+  if matches.size > 1 {
+    fail Mistake.ambiguous(word, matches.map(choice => name(choice)))
+  }
+
+  matches.first()
+}

@@ -1,0 +1,26 @@
+expect parse("") == []
+expect parse("pinch kettle") == [:order(none, :pinch(:kettle))]
+expect parse(" Tuca wedge the KETTLE in the kapok ") == [:order(:tuca, :wedge(:kettle, :kapok))]
+expect parse("r f ket, b fish,, g") == [:order(:rosa, :fetch(:kettle)), :order(:bolha, :fish), :go]
+expect parse("look, ledger, pod, ?, leave,") == [:look, :ledger, :pod, :help, :leave]
+
+expect parse("dance") fails :unknown_word("dance")
+expect parse("pipa dance") fails :unknown_word("dance")
+expect parse("pinch moon") fails :unknown_item("moon")
+expect parse("wedge kettle oak") fails :unknown_tree("oak")
+expect parse("pinch b") fails :ambiguous("b", ["boots", "bathtub"])
+expect parse("wedge kettle") fails :usage("wedge THING TREE")
+expect parse("fish") fails :usage("DOLPHIN fish")
+expect parse("pipa go") fails :usage("go")
+expect parse("go, wedge kettle kapok") fails :not_last
+expect parse("go, go") fails :not_last
+
+test "every order can be spelled out in full" {
+  (dolphin, item, tree) = (each(Dolphin.all), each(Loot.all), each(Tree.all))
+  expect parse("{dolphin.title} wedge {item.name} {tree.name}")
+    == [:order(dolphin, :wedge(item, tree))]
+}
+
+test "no line makes it panic" (line: Text) {
+  _ = parse(line) catch _ {}
+}

@@ -1,0 +1,50 @@
+// Lines of output, wrapped to fit a terminal.
+import unicode/wrapping
+
+pub const width = 78
+
+pub type Page { pub readonly lines: List<Text> = [] }
+
+pub fn Page.new() -> Page { Page {} }
+pub fn Page.text(self) -> Text { @lines.join("\n") }
+
+// Adds lines that are already laid out.
+pub fn Page.verbatim(edit self, lines: [Text]) { @lines.extend(lines) }
+
+pub fn Page.gap(edit self) { @lines.push("") }
+pub fn Page.say(edit self, prose: Str) { @entry("", prose) }
+
+pub fn Page.heading(edit self, title: Str) {
+  @gap()
+  @lines.push("=== {title} ".pad_end(width, '='))
+}
+
+// Adds prose that hangs from a label.
+pub fn Page.entry(edit self, label: Str, prose: Str) {
+  for at, row in wrapping.at_spaces(
+    prose,
+    F64(width - label.size),
+    word => F64(word.char_count()),
+  ) {
+    @lines.push(if at == 0 { "{label}{row}" } else { "{" ".repeat(label.size)}{row}" })
+  }
+}
+
+pub fn capitalized(text: Str) -> Text {
+  first = text.first_bytes(1)
+  "{first.upper_ascii()}{text[first.size..]}"
+}
+
+// Joins words as in "a, b and c".
+pub fn listed(words: [Text], conjunction: Str = "and") -> Text {
+  last = words.last() else return "nothing"
+  if words.size == 1 { last } else { "{words[..words.size - 1].join(", ")} {conjunction} {last}" }
+}
+
+expect listed(["a", "b", "c"]) == "a, b and c"
+
+test "a long entry hangs from its label" {
+  var page = Page.new()
+  page.entry("Camp: ", "kettle ".repeat(11))
+  expect page.lines == ["Camp: {"kettle ".repeat(10).trim_end()}", "      kettle"]
+}

@@ -1,0 +1,158 @@
+// What the player can look at during a flood. Every chance printed here is read from the function
+// that settles it.
+import ./diagram
+import ./game { Game }
+import ./glee
+import ./ledger
+import ./loot { Loot }
+import ./page { Page, listed }
+import ./pod { Dolphin }
+import ./river { Ants, Channel, River, Thunder }
+import ./season { Season }
+
+pub fn week(edit page: Page, game: Game) {
+  now = game.season
+  page.heading("Flood {game.flood} of {loot.floods}, week {now.week}: water at {now.river.level} m")
+  page.verbatim(diagram.draw(now.river, now.ledger))
+  page.gap()
+  signs(edit page, now.river)
+  warnings(edit page, now.river)
+  belongings(edit page, now)
+  page.entry(
+    "Fish:    ",
+    if now.is_hungry {
+      "None. The pod is too hungry for mischief, and will only fish this week."
+    } else {
+      "{now.larder} in the larder. Each dolphin eats 1, and a fisher catches {now.usual_catch()}."
+    },
+  )
+
+  if not now.sulkers().is_empty() {
+    page.entry("Sulking: ", listed(now.sulkers().map(dolphin => dolphin.title)))
+  }
+
+  page.entry("Glee:    ", "{game.glee} so far, and {game.tally().earned} waiting in the trees.")
+}
+
+table ant_news(ants: Ants) -> Str {
+  :stampeding => "The ants are stampeding up the trunks with their eggs."
+  :marching   => "The ants are marching upward in good order."
+  :dithering  => "The ants are dithering, and holding meetings."
+  :descending => "The ants have started carrying the furniture back down."
+  :picnicking => "The ants are having a picnic."
+}
+
+table thunder_news(thunder: Thunder) -> Str {
+  :silent    => "No thunder upstream."
+  :muttering => "Thunder mutters upstream."
+  :booming   => "Thunder booms upstream."
+}
+
+fn signs(edit page: Page, water: River) {
+  if water.stage is :rising(seen) {
+    page.entry("Signs:   ", "{ant_news(seen.ants)} {thunder_news(seen.thunder)}")
+    climb = "{water.chance_of_rise()} in 10 that it climbs"
+    page.entry("River:   ", match water.chance_of_rise() {
+      0 => "{climb}. This is the crest."
+      10 => "{climb} to {water.level + seen.thunder.lift} m."
+      else => "{climb} to {water.level + seen.thunder.lift} m. If not, this is the crest."
+    })
+  } else {
+    left = if water.stage == :turned { "Two weeks are left" } else { "This is the last week" }
+    page.entry("River:   ", "Falling, from a crest of {water.crest} m. {left}.")
+  }
+}
+
+table omen(channel: Channel) -> Str {
+  :sleeve => "Mud is showing in the Sleeve"
+  :needle => "Driftwood is knocking in the Needle"
+}
+
+fn warnings(edit page: Page, water: River) {
+  for tree in ledger.Tree.all {
+    if tree.channel is some(channel) and water.warning(channel) is some(risk) {
+      page.entry(
+        "WARNING: ",
+        "{risk} in 10 that {channel.title} closes this week, on anyone at the {tree.name}. {omen(channel)}.",
+      )
+    }
+  }
+}
+
+fn starred(item: Loot) -> Text { "{item.name}{"*".repeat(item.worth)}" }
+
+fn belongings(edit page: Page, now: Season) {
+  targets = now.ledger.items_at(:camp)
+    .map(item => { "{starred(item)}({now.chance_to_pinch(:rosa, item)})" })
+
+  mood = if now.jumpiness > 0 { ", while the camp is jumpy" } else { "" }
+  page.entry(
+    "Camp:    ",
+    if targets.is_empty() { "Picked clean." } else { "{targets.join(" ")} - odds in 10{mood}." },
+  )
+
+  hoard = now.ledger.items_at(:hoard).map(item => starred(item))
+  if not hoard.is_empty() { page.entry("Hoard:   ", hoard.join(" ")) }
+
+  :rising(seen) = now.river.stage else return
+  for (item, stash) in now.ledger.stashes() {
+    if not stash.is_old { continue }
+    if now.is_at_waterline(item) {
+      page.entry("Loose:   ", "Fetch the {item.name} now, before the river climbs past.")
+    } else if stash.height < now.river.level + seen.thunder.lift {
+      page.entry("Loose:   ", "A rise would sweep the {item.name} away before anyone could reach.")
+    }
+  }
+}
+
+// The orders so far, with the odds and the prize of each.
+pub fn plan(edit page: Page, now: Season) {
+  for dolphin in Dolphin.all {
+    doing = if now.pond(dolphin) is none { task(now, dolphin) } else { "sulks in a pond" }
+    page.entry("  {dolphin.title.pad_end(6)}", doing)
+  }
+
+  fish = now.fish_after_supper()
+  page.entry(
+    "  ",
+    if fish < 0 {
+      "That's {-fish} fish short! The pod would spend all of next week fishing."
+    } else {
+      "That leaves {min(fish, season.full_larder)} fish."
+    },
+  )
+}
+
+fn task(now: Season, dolphin: Dolphin) -> Text {
+  order = now.task(dolphin)
+  danger = match now.risk(order) {
+    some(risk) => " - {risk} in 10 of a pond, costing {dolphin.sulk}%"
+    none => ""
+  }
+
+  match order {
+    :fish => "fishes, for {now.usual_catch() + dolphin.extra_fish}"
+    :pinch(item) => "tries for the {item.name}, at {now.chance_to_pinch(dolphin, item)} in 10"
+    :wedge(item, tree) => {
+      stash = ledger.Stash { tree, height: now.river.level, has_flourish: dolphin.has_flourish }
+      "wedges the {item.name} in the {tree.name}, for {glee.of_stash(item, stash)} glee{danger}"
+    }
+    :fetch(item) => "fetches the {item.name}{danger}"
+  }
+}
+
+// Every object that has been shipped out, and where it is.
+pub fn accounts(edit page: Page, now: Season) {
+  for item in Loot.all {
+    whereabouts = match now.ledger.place(item) {
+      :england => continue
+      :camp => "with the expedition"
+      :hoard => "in the hoard, under a sunken log"
+      :wedged(stash) =>
+        "{stash.height} m up the {stash.tree.name}, for {glee.of_stash(item, stash)} glee"
+      :adrift => "adrift, and will be back in camp for the next flood"
+    }
+
+    page.entry("  {starred(item).pad_end(15)}", whereabouts)
+  }
+}

@@ -19,13 +19,11 @@ pub fn Page.heading(edit self, title: Str) {
   @lines.push("=== {title} ".pad_end(width, '='))
 }
 
-// Adds prose that hangs from a label.
+// Adds prose that hangs from a label. Its own line breaks count as spaces.
 pub fn Page.entry(edit self, label: Str, prose: Str) {
-  for at, row in wrapping.at_spaces(
-    prose,
-    F64(width - label.size),
-    word => F64(word.char_count()),
-  ) {
+  room = F64(width - label.size)
+  rows = wrapping.at_spaces(prose.replace("\n", " "), room, word => F64(word.char_count()))
+  for at, row in rows {
     @lines.push(if at == 0 { "{label}{row}" } else { "{" ".repeat(label.size)}{row}" })
   }
 }
@@ -45,6 +43,6 @@ expect listed(["a", "b", "c"]) == "a, b and c"
 
 test "a long entry hangs from its label" {
   var page = Page.new()
-  page.entry("Camp: ", "kettle ".repeat(11))
+  page.entry("Camp: ", "kettle\n".repeat(11))
   expect page.lines == ["Camp: {"kettle ".repeat(10).trim_end()}", "      kettle"]
 }

@@ -1,0 +1,111 @@
+// A conversation with the player: a line goes in, and a page comes out.
+import ./commands { Command, Mistake }
+import ./game { Game }
+import ./guide
+import ./narration
+import ./page { Page }
+import ./pod { Dolphin, Task }
+import ./screens
+import ./season { Refusal, Season }
+
+pub data Reply { page: Page, was_refused: Bool = false, is_last: Bool = false }
+
+// The refusals that aren't about one dolphin's task.
+type Objection = nobody_is_free | forest_is_dry
+
+pub fn opening(game: Game, seed: Int) -> Page {
+  var page = Page.new()
+  guide.welcome(edit page, seed)
+  screens.week(edit page, game)
+  page
+}
+
+pub fn prompt(game: Game) -> Str {
+  if game.is_dry() { "Say 'go' when you're ready for the rains." } else { "Your orders?" }
+}
+
+pub fn respond(edit game: Game, line: Str) -> Reply {
+  claim if result.was_refused { identical(game, old game) }
+
+  // The line is tried on a copy, so that a slip late in it doesn't leave half a plan.
+  var draft = game
+  reply = obey(edit draft, commands.parse(line)) catch e {
+    var page = Page.new()
+    page.say(match e {
+      Mistake(slip) => narration.mistake(slip)
+      Refusal(reason) => narration.refusal(reason)
+      Objection(:nobody_is_free) => "Nobody is free. Name a dolphin to change its order."
+      Objection(:forest_is_dry) => "The forest is dry, and dolphins can't walk."
+    })
+
+    if line.has(',') { page.say("Nothing on that line was done.") }
+    return Reply { page, was_refused: true }
+  }
+
+  game = draft
+  reply
+}
+
+fn obey(edit game: Game, orders: [Command]) -> Reply {
+  var page = Page.new()
+  for command in orders {
+    match command {
+      :order(named, task) => {
+        if game.is_dry() { fail Objection.forest_is_dry }
+        game.assign(named else volunteer(game.season, task), task)
+      }
+      :go | :leave if game.is_dry() => {
+        game.next_flood()
+        screens.week(edit page, game)
+      }
+      :go | :leave => {
+        play_week(edit page, edit game)
+        while command == :leave and not game.is_dry() { play_week(edit page, edit game) }
+        show(edit page, game)
+      }
+      :look => show(edit page, game)
+      :ledger => screens.accounts(edit page, game.season)
+      :pod => guide.introductions(edit page)
+      :help => guide.help(edit page)
+      :quit => {
+        page.say("The pod slips away downriver with {game.glee} glee, admitting nothing.")
+        return Reply { page, is_last: true }
+      }
+    }
+  }
+
+  wants_plan = orders.is_empty() or orders.last() is some(:order(_, _) | :look)
+  if wants_plan and not game.is_dry() { screens.plan(edit page, game.season) }
+  Reply { page, is_last: game.is_over() }
+}
+
+// Who takes an order that names nobody. Bolha is asked last, since he's the best fisher, and Rosa
+// first if there may be a pond at the end of it.
+fn volunteer(now: Season, task: Task) -> Dolphin {
+  if Dolphin.all.first_where(dolphin => now.task(dolphin).item() == task.item()) is some(busy) {
+    return busy
+  }
+
+  preferred: [Dolphin; pod.size] = match task {
+    :pinch(_) => [:pipa, :rosa, :tuca, :bolha]
+    :wedge(_, _) if now.risk(task) is none => [:tuca, :rosa, :pipa, :bolha]
+    else => [:rosa, :pipa, :tuca, :bolha]
+  }
+
+  preferred.first_where(dolphin => now.pond(dolphin) is none and now.task(dolphin) == :fish)
+    else fail Objection.nobody_is_free
+}
+
+fn play_week(edit page: Page, edit game: Game) {
+  turn = game.flood + game.season.week
+  for event in game.play_week() { page.entry("  - ", narration.event(event, turn)) }
+}
+
+fn show(edit page: Page, game: Game) {
+  if game.is_dry() {
+    page.heading("Dry season {game.flood}: {game.glee} glee")
+    screens.accounts(edit page, game.season)
+  } else {
+    screens.week(edit page, game)
+  }
+}

@@ -2,9 +2,9 @@
 import random
 import ./glee { Tally }
 import ./ledger { Ledger }
-import ./loot { Flood }
+import ./loot { Flood, Loot }
 import ./pod { Dolphin, Task }
-import ./river { River, Weather }
+import ./river { Height, River, Weather }
 import ./season { Event, Luck, Season }
 
 // Floods tend to grow, but any one may be two metres more or less than this.
@@ -15,6 +15,7 @@ pub type Game {
   pub readonly season: Season,
   pub readonly glee: Int = 0,      // From the dry seasons so far.
   pub readonly theories: Int = 0,  // How many of them gave the surveyor something new to explain.
+  found_at: [Height?; loot.count] = [none; loot.count],
   rng: random.Rng,
 }
 
@@ -42,6 +43,9 @@ pub fn Game.has_new_stash(self) -> Bool {
   @season.ledger.stashes().any(((_, stash)) => not stash.is_old)
 }
 
+// How high the surveyor last saw this, in a year before this one.
+pub fn Game.last_found(self, item: Loot) -> Height? { @found_at[Int(item)] }
+
 pub fn Game.assign(edit self, dolphin: Dolphin, task: Task) {
   require not @is_dry()
 
@@ -65,6 +69,7 @@ pub fn Game.play_week(edit self) -> List<Event> {
 pub fn Game.next_flood(edit self) {
   require @is_dry(), not @is_over()
 
+  for (item, stash) in @season.ledger.stashes() { @found_at[Int(item)] = stash.height }
   @flood += 1
   @season = begin_season(@flood, @season.ledger, edit @rng)
 }

@@ -1,6 +1,7 @@
-// What the player can look at during a flood. Every chance printed here is read from the function
+// What the player can look at. Every chance printed here is read from the function
 // that settles it.
 import ./diagram
+import ./diary
 import ./game { Game }
 import ./glee
 import ./ledger
@@ -139,6 +140,42 @@ fn task(now: Season, dolphin: Dolphin) -> Text {
     }
     :fetch(item) => "fetches the {item.name}{danger}"
   }
+}
+
+pub fn dry_season(edit page: Page, game: Game) {
+  now = game.season
+  page.heading("Dry season {game.flood}, after a crest of {now.river.crest} m")
+  page.verbatim(diagram.draw(now.river, now.ledger))
+  page.gap()
+  page.say("From the diary of Sir Ambrose Plumb, Chief Surveyor:")
+  diary.write(edit page, game)
+  page.gap()
+  for (item, stash) in now.ledger.stashes() {
+    note = if stash.is_old {
+      ", an old joke"
+    } else if stash.has_flourish {
+      ", with a flourish"
+    } else {
+      ""
+    }
+
+    score(
+      edit page,
+      glee.of_stash(item, stash),
+      "{item.name}, {stash.height} m up the {stash.tree.name}{note}",
+    )
+  }
+
+  tally = game.tally()
+  for dolphin in now.sulkers() {
+    score(edit page, -glee.lost_to_sulk(dolphin, tally.gross), "{dolphin.title}, sulking in a pond")
+  }
+
+  score(edit page, tally.earned, "glee this year, and {game.glee} in all")
+}
+
+fn score(edit page: Page, amount: Int, reason: Str) {
+  page.entry("{amount}  ".pad_start(8), reason)
 }
 
 // Every object that has been shipped out, and where it is.

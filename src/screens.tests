@@ -56,3 +56,19 @@ test "the accounts list each shipped object once" {
     "  marmalade*     with the expedition",
   ]
 }
+
+test "a dry season adds up the stashes and the sulks" {
+  var game = Game.new(3), page = Page.new()
+  game.assign(:pipa, :pinch(:kettle))
+  while game.season.river.warning(:needle) is none { _ = game.play_week() }
+  _ = game.play_week()
+  game.assign(:tuca, :wedge(:kettle, :kapok))
+  while not game.is_dry() { _ = game.play_week() }
+  dry_season(edit page, game)
+  expect page.text().contains("one flipper across its brow")
+  expect page.lines.last_items(3) == [
+    "   216  kettle, 9 m up the kapok, with a flourish",
+    "   -86  Tuca, sulking in a pond",
+    "   130  glee this year, and 130 in all",
+  ]
+}

@@ -102,10 +102,5 @@ fn play_week(edit page: Page, edit game: Game) {
 }
 
 fn show(edit page: Page, game: Game) {
-  if game.is_dry() {
-    page.heading("Dry season {game.flood}: {game.glee} glee")
-    screens.accounts(edit page, game.season)
-  } else {
-    screens.week(edit page, game)
-  }
+  if game.is_dry() { screens.dry_season(edit page, game) } else { screens.week(edit page, game) }
 }

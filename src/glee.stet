@@ -3,10 +3,12 @@ import ./ledger { Ledger, Stash }
 import ./loot { Loot }
 import ./pod { Dolphin }
 
-// A flourish counts as one more star, and a joke is twice as good the first time.
+// Height is squared, since otherwise it pays as well to wedge at once as to wait for the crest. A
+// flourish counts as one more star, and a joke is only half as good after the first time.
 pub fn of_stash(item: Loot, stash: Stash) -> Size {
   stars = item.worth + if stash.has_flourish { 1 } else { 0 }
-  stash.height * stars * stash.tree.fame * if stash.is_old { 1 } else { 2 }
+  fresh = stash.height * stash.height * stars * stash.tree.fame
+  if stash.is_old { fresh.ceil_div(2) } else { fresh }
 }
 
 pub proof fn higher_is_better(item: Loot, low: Stash, high: Stash) {

@@ -58,8 +58,8 @@ pub fn help(edit page: Page) {
   page.entry(
     "Glee:    ",
     """
-      Each dry season, a stash earns metres x stars x its tree's number, and double that the first
-      time. A tree holds one thing at each height.
+      Each dry season, a stash earns metres x metres x stars x its tree's number, and half that
+      once it's old. A tree holds one thing at each height.
       """,
   )
   page.entry(

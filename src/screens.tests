@@ -30,7 +30,7 @@ test "the plan gives each order's odds, prize and danger" {
   expect page.lines == [
     "  Bolha fishes, for 3",
     "  Pipa  tries for the helmet, at 8 in 10",
-    "  Tuca  wedges the kettle in the kapok, for 120 glee - 5 in 10 of a pond,",
+    "  Tuca  wedges the kettle in the kapok, for 300 glee - 5 in 10 of a pond,",
     "        costing 40%",
     "  Rosa  fishes, for 2",
     "  That leaves 5 fish.",
@@ -47,7 +47,7 @@ test "the accounts list each shipped object once" {
   var page = Page.new()
   accounts(edit page, second_season_at(1))
   expect page.lines == [
-    "  kettle***      5 m up the kapok, for 45 glee",
+    "  kettle***      5 m up the kapok, for 113 glee",
     "  umbrella**     with the expedition",
     "  helmet**       with the expedition",
     "  boots*         in the hoard, under a sunken log",
@@ -67,8 +67,8 @@ test "a dry season adds up the stashes and the sulks" {
   dry_season(edit page, game)
   expect page.text().contains("one flipper across its brow")
   expect page.lines.last_items(3) == [
-    "   216  kettle, 9 m up the kapok, with a flourish",
-    "   -86  Tuca, sulking in a pond",
-    "   130  glee this year, and 130 in all",
+    "   972  kettle, 9 m up the kapok, with a flourish",
+    "  -388  Tuca, sulking in a pond",
+    "   584  glee this year, and 584 in all",
   ]
 }

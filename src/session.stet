@@ -1,5 +1,6 @@
 // A conversation with the player: a line goes in, and a page comes out.
 import ./commands { Command, Mistake }
+import ./ending
 import ./game { Game }
 import ./guide
 import ./narration
@@ -62,6 +63,7 @@ fn obey(edit game: Game, orders: [Command]) -> Reply {
         play_week(edit page, edit game)
         while command == :leave and not game.is_dry() { play_week(edit page, edit game) }
         show(edit page, game)
+        if game.is_over() { ending.write(edit page, game.glee) }
       }
       :look => show(edit page, game)
       :ledger => screens.accounts(edit page, game.season)
@@ -76,6 +78,7 @@ fn obey(edit game: Game, orders: [Command]) -> Reply {
 
   wants_plan = orders.is_empty() or orders.last() is some(:order(_, _) | :look)
   if wants_plan and not game.is_dry() { screens.plan(edit page, game.season) }
+  if orders.is_empty() and game.is_dry() { page.say("The pod waits in the river, giggling.") }
   Reply { page, is_last: game.is_over() }
 }
 

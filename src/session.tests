@@ -1,3 +1,6 @@
+import random
+import ./ledger
+import ./loot
 import ./fixtures { season_at, unlucky }
 
 test "orders go to the best free dolphins, until none is left" {
@@ -43,4 +46,34 @@ test "leaving ends a flood, and the seventh ends the game" {
       expect respond(edit game, "go").page.text().contains("week 1:")
     }
   }
+}
+
+// A line that's likely to be accepted, so that a game gets somewhere.
+fn likely_line(game: Game, edit rng: random.Rng) -> Text {
+  book = game.season.ledger
+  var lines: List<Text> = ["go", "go", "go", "look", "ledger", "help", "pod", "", "rosa fish"]
+  for item in loot.Loot.all {
+    match book.place(item) {
+      :camp => lines.push("pinch {item.name}")
+      :hoard => lines.push("wedge {item.name} {ledger.Tree.all[rng.below(3)].name}")
+      :wedged(_) => lines.push("fetch {item.name}")
+      :england | :adrift => {}
+    }
+  }
+
+  lines[rng.below(lines.size)]
+}
+
+test "a whole game fits the terminal, and ends with the expedition going home" {
+  seed = each(0..8)
+  var game = Game.new(seed), rng = random.stream(seed, 1)
+  loop {
+    reply = respond(edit game, likely_line(game, edit rng))
+    expect not reply.page.lines.is_empty()
+    expect reply.page.lines.all(line => line.size <= page.width)
+    expect reply.page.text().contains("THE EXPEDITION GOES HOME") == reply.is_last
+    if reply.is_last { break }
+  }
+
+  expect game.is_over() and game.glee > 0
 }

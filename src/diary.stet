@@ -6,10 +6,10 @@ import ./page { Page, listed }
 import ./pod { Dolphin }
 
 pub fn write(edit page: Page, game: Game) {
-  paragraphs = [opening(game.flood)] + finds(game) + asides(game) + ponds(game) + [conclusion(game)]
+  paragraphs = [opening(game.flood)] + finds(game) + asides(game) + ponds(game) + conclusion(game)
   for paragraph in paragraphs {
     page.gap()
-    page.entry("  | ", paragraph)
+    page.entry("    ", paragraph)
   }
 }
 
@@ -26,17 +26,26 @@ fn opening(flood: Flood) -> Text {
   }
 }
 
+// A good year moves a dozen things, so he only dwells on the highest few that he has found before.
+const repeats_remarked_on = 2
+
 fn finds(game: Game) -> List<Text> {
   fresh = game.season.ledger.stashes().filter(((_, stash)) => not stash.is_old)
-  var entries = List<Text>()
-  for at, (item, stash) in fresh.sorted_by(((_, stash)) => -stash.height) {
+  var entries = List<Text>(), others = List<Loot>(), repeats = 0
+  for (item, stash) in fresh.sorted_by(((_, stash)) => -stash.height) {
     spot = "{stash.height.with_noun("metre", "metres")} up the {stash.tree.name} tree"
-    entries.push(match game.last_found(item) {
-      none => "Found my {item.name} {spot}. {first_remark(item)}"
-      some(was) => "The {item.name} again, now {spot}. {later_remark(was, stash, at + game.flood)}"
-    })
+    match game.last_found(item) {
+      none => entries.push("Found my {item.name} {spot}. {first_remark(item)}")
+      some(was) if repeats < repeats_remarked_on => {
+        remark = later_remark(was, stash, game.flood * repeats_remarked_on + repeats)
+        entries.push("The {item.name} again, now {spot}. {remark}")
+        repeats += 1
+      }
+      some(_) => others.push(item)
+    }
   }
 
+  if not others.is_empty() { entries.push("Also at it again: my {names(others)}.") }
   entries
 }
 
@@ -68,20 +77,24 @@ table first_remark(item: Loot) -> Str {
 fn later_remark(was: Int, stash: Stash, turn: Size) -> Text {
   remarks: List<Text> = if stash.height > was {
     [
-      "It was at {was} when last measured. Nobody likes a climber.",
-      "Up from {was}. At this rate it will clear the Andes in my lifetime.",
+      "Only {was} when last measured. Nobody likes a climber.",
+      "Up from {was}. At this rate, the Andes by Christmas.",
       "I had it down as {was}, and in ink.",
       "Evidently {was} was not good enough.",
       "A gain of {stash.height - was}. I have had no such promotion.",
+      "Formerly {was}. Have written to the manufacturer.",
+      "And to think that I complained about {was}.",
+      "Plotted this against the earlier {was}, and ran out of paper.",
+      "I blame myself, for making such a fuss at {was}.",
     ]
   } else if stash.height < was {
     [
-      "Down from {was}. I believe it is trying to lull me.",
-      "It was at {was} before. Perhaps it has been unwell.",
-      "It used to manage {was}. None of us is getting any younger.",
+      "Down from {was}. I am being lulled.",
+      "Previously {was}. Left some grapes, in case of illness.",
+      "Time was, {was} would have been nothing. None of us is getting any younger.",
     ]
   } else {
-    ["The very same height as before. It has found its level.", "Same altitude, new attitude."]
+    ["The very same height as before. This is mere insolence.", "No higher, but smugger."]
   }
 
   remarks[turn % remarks.size]
@@ -120,17 +133,23 @@ table sighting(dolphin: Dolphin) -> Str {
   :rosa  => "An elderly dolphin in a pond gave me such a look that I tucked in my shirt."
 }
 
-fn conclusion(game: Game) -> Text {
+fn conclusion(game: Game) -> List<Text> {
   if not game.has_new_stash() {
-    return "Nothing new overhead. I put this down to firm leadership, and revise nothing."
+    return ["Nothing new overhead. I put this down to firm leadership, and revise nothing."]
   }
 
-  "{kettle_news(game.season.ledger.place(:kettle))} THEORY OF KETTLES, No. {game.theories}: {theory(game.theories)}"
+  revision = "THEORY OF KETTLES, No. {game.theories}: {theory(game.theories)}"
+  if kettle_excuse(game.season.ledger.place(:kettle)) is some(excuse) {
+    [excuse, revision]
+  } else {
+    [revision]
+  }
 }
 
-fn kettle_news(place: Place) -> Str {
+// He blames the kettle even in a year when it isn't up a tree.
+fn kettle_excuse(place: Place) -> Text? {
   match place {
-    :wedged(_) => "Lay on my back under the kettle until it all became clear."
+    :wedged(_) => none
     :england | :camp => "The kettle has stayed in camp, which is just what a ringleader would do."
     :hoard => "The kettle is in hiding, and I draw the obvious conclusion."
     :adrift => "The kettle has come down, no doubt for fresh instructions."

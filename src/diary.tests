@@ -12,10 +12,8 @@ fn play_flood(edit game: Game, tasks: [Task]) -> Text {
 
   var page = Page.new()
   write(edit page, game)
-  page.lines.map(line => line.trim_chars(margin)).join(" ")
+  page.lines.map(line => line.trim()).join(" ")
 }
-
-const margin = ascii_set(" |")
 
 test "he finds the kettle, and revises his theory only when there's something new" {
   var game = Game.new(3)
@@ -38,4 +36,19 @@ test "he finds the kettle, and revises his theory only when there's something ne
 test "he has a new theory for every flood, and a new remark for every thing" {
   expect Set.of([1, 2, 3, 4, 5, 6, 7].map(number => theory(number))).size == loot.floods
   expect Set.of(Loot.all.map(item => "{first_remark(item)}")).size == loot.count
+}
+
+test "he mentions everything that has left the camp, however busy the year" (seed: Int) {
+  tasks: List<Task> = [Loot.boots, :umbrella, :helmet, :kettle].flat_map(item => {
+    [Task.wedge(item, :fig), :pinch(item)]
+  })
+
+  var game = Game.new(seed)
+  while not game.is_over() {
+    if game.is_dry() { game.next_flood() }
+    entry = play_flood(edit game, tasks)
+    for item in Loot.all {
+      if game.season.ledger.place(item) is not :england | :camp { expect entry.contains(item.name) }
+    }
+  }
 }

@@ -14,10 +14,8 @@ pub fn event(happened: Event, turn: Size) -> Text {
       "{dolphin.title} misses the {item.name}: {pick(fumbles, turn + Int(dolphin))}."
     :wedged(dolphin, item, tree) =>
       "{dolphin.title} wedges the {item.name} in the {tree.name}{pick(wedgings(dolphin), turn)}."
-    :fetched(dolphin, item) =>
-      "{dolphin.title} works the {item.name} free, and sends it to the hoard."
-    :floated(item) =>
-      "The water lifts the {item.name} out of its fork. It bobs off toward the camp."
+    :fetched(dolphin, item) => "{dolphin.title} works the {item.name} free, for the hoard."
+    :floated(item) => "The river floats the {item.name} loose, and off toward the camp."
     :closed(channel) => "{capitalized(channel.title)} closes."
     :stranded(dolphin, channel) => "{dolphin.title} is on the wrong side of {channel.title}, and now lives in a pond. {sulk(dolphin)}"
     :went_hungry => "There isn't enough supper. Words are clicked that can't be taken back."
@@ -28,14 +26,10 @@ fn pick(choices: [Text], turn: Size) -> Text { choices[turn % choices.size] }
 
 fn thefts(dolphin: Dolphin) -> List<Text> {
   match dolphin {
-    :bolha => [
-      ", having mistaken it for lunch",
-      " by leaning on the boat until it slides off",
-      ", and a sandwich",
-    ]
+    :bolha => [" in a misunderstanding about lunch", " by leaning on the boat", ", and a sandwich"]
     :pipa => [
       " without breaking eye contact",
-      " while it is being counted",
+      " in the middle of an inventory",
       ", and leaves a wet leaf as a receipt",
     ]
     :tuca => [
@@ -45,7 +39,7 @@ fn thefts(dolphin: Dolphin) -> List<Text> {
     ]
     :rosa => [
       " by pretending to be a log",
-      ". She simply looks as if she owns it",
+      " with the air of a customs officer",
       ", as she did from his father",
     ]
   }
@@ -53,15 +47,19 @@ fn thefts(dolphin: Dolphin) -> List<Text> {
 
 const fumbles: List<Text> = [
   "the cook has a long ladle",
-  "the surveyor is sitting on it",
+  "the surveyor has taken to sleeping with one eye open",
   "the parrot tells everyone",
-  "it has been tied to a junior botanist",
+  "a junior botanist is in the way, being sick",
   "a fit of the giggles, at the worst moment",
 ]
 
 fn wedgings(dolphin: Dolphin) -> List<Text> {
   match dolphin {
-    :bolha => [", with only a few tooth marks", " by backing into it", ", and asks about lunch"]
+    :bolha => [
+      ", with only a few tooth marks",
+      " more or less by accident",
+      ", and asks about lunch",
+    ]
     :pipa => [
       ", and wipes off the finprints",
       " so quietly that the tree doesn't notice",
@@ -71,7 +69,7 @@ fn wedgings(dolphin: Dolphin) -> List<Text> {
     :rosa => [
       " the way it was done in her day",
       " with one firm shove",
-      ", and tells a sloth to mind it",
+      ", and leaves a sloth in charge",
     ]
   }
 }
@@ -122,7 +120,9 @@ fn quoted(word: Str) -> Text {
   text + if start.size < word.size { "...'" } else { "'" }
 }
 
-expect event(:pinched(:pipa, :kettle), 4) == "Pipa pinches the kettle while it is being counted."
+expect event(:pinched(:pipa, :kettle), 4)
+  == "Pipa pinches the kettle in the middle of an inventory."
+
 expect event(:closed(:needle), 0) == "The Needle closes."
 expect mistake(:ambiguous("b", ["boots", "bathtub"])) == "'b' could be boots or bathtub."
 expect quoted("\u{1b}[2J") == "'?[2J'"

@@ -83,13 +83,18 @@ fn warnings(edit page: Page, water: River) {
 fn starred(item: Loot) -> Text { "{item.name}{"*".repeat(item.worth)}" }
 
 fn belongings(edit page: Page, now: Season) {
+  // Rosa has no knack, so hers are the plain odds.
   targets = now.ledger.items_at(:camp)
     .map(item => { "{starred(item)}({now.chance_to_pinch(:rosa, item)})" })
 
-  mood = if now.jumpiness > 0 { ", while the camp is jumpy" } else { "" }
+  mood = if now.jumpiness > 0 { ", lowered by last week's raid" } else { "" }
   page.entry(
     "Camp:    ",
-    if targets.is_empty() { "Picked clean." } else { "{targets.join(" ")} - odds in 10{mood}." },
+    if targets.is_empty() {
+      "Picked clean."
+    } else {
+      "{targets.join(" ")} - odds in 10{mood}. Pipa adds {Dolphin.pipa.knack}."
+    },
   )
 
   hoard = now.ledger.items_at(:hoard).map(item => starred(item))

@@ -26,7 +26,8 @@ fn opening(flood: Flood) -> Text {
   }
 }
 
-// A good year moves a dozen things, so he only dwells on the highest few that he has found before.
+// A good year moves a dozen things, so of those that he has found before, he only dwells on the
+// highest few, and of course the kettle.
 const repeats_remarked_on = 2
 
 fn finds(game: Game) -> List<Text> {
@@ -36,7 +37,7 @@ fn finds(game: Game) -> List<Text> {
     spot = "{stash.height.with_noun("metre", "metres")} up the {stash.tree.name} tree"
     match game.last_found(item) {
       none => entries.push("Found my {item.name} {spot}. {first_remark(item)}")
-      some(was) if repeats < repeats_remarked_on => {
+      some(was) if item == :kettle or repeats < repeats_remarked_on => {
         remark = later_remark(was, stash, game.flood * repeats_remarked_on + repeats)
         entries.push("The {item.name} again, now {spot}. {remark}")
         repeats += 1

@@ -37,7 +37,15 @@ pub fn Ledger.stashes(self) -> List<(Loot, Stash)> {
   Loot.all.filter_map(item => if @place(item) is :wedged(stash) { (item, stash) } else { none })
 }
 
+pub spec fn Ledger.is_free(self, tree: Tree, height: Height) -> Bool {
+  every at in 0..loot.count {
+    not (@places[at] is :wedged(stash) and stash.tree == tree and stash.height == height)
+  }
+}
+
 pub fn Ledger.occupant(self, tree: Tree, height: Height) -> Loot? {
+  claim (result is none) == @is_free(tree, height)
+
   Loot.all.first_where(item => {
     @place(item) is :wedged(stash) and stash.tree == tree and stash.height == height
   })
@@ -50,7 +58,7 @@ spec fn only_moves(before: Ledger, after: Ledger, item: Loot, to: Place) -> Bool
 }
 
 pub fn Ledger.pinch(edit self, item: Loot) {
-  require @place(item) == :camp
+  proved require @place(item) == :camp
   claim only_moves(old self, self, item, :hoard)
 
   @places[Int(item)] = :hoard
@@ -58,14 +66,14 @@ pub fn Ledger.pinch(edit self, item: Loot) {
 
 // This takes the river and not a height, so that no caller can choose one.
 pub fn Ledger.wedge(edit self, item: Loot, tree: Tree, water: River, has_flourish: Bool) {
-  require @place(item) == :hoard, @occupant(tree, water.level) is none
+  proved require @place(item) == :hoard, @is_free(tree, water.level)
   claim only_moves(old self, self, item, :wedged(Stash { tree, height: water.level, has_flourish }))
 
   @places[Int(item)] = :wedged(Stash { tree, height: water.level, has_flourish })
 }
 
 pub fn Ledger.fetch(edit self, item: Loot, water: River) {
-  require @place(item) is :wedged(stash) and stash.height == water.level
+  proved require @place(item) is :wedged(stash) and stash.height == water.level
   claim only_moves(old self, self, item, :hoard)
 
   @places[Int(item)] = :hoard

@@ -52,6 +52,25 @@ pub type Season {
   tasks: [Task; pod.size] = [:fish; pod.size],
   ponds: [Channel?; pod.size] = [none; pod.size],
 }
+  // Every order that was accepted can be carried out, whichever dolphin goes first.
+  claim every at in 0..pod.size { is_possible(@tasks[at], @ledger, @river.level) }
+  claim every a in 0..pod.size {
+    every b in 0..pod.size { a == b or not clash(@tasks[a], @tasks[b]) }
+  }
+
+spec fn is_possible(task: Task, ledger: Ledger, level: Height) -> Bool {
+  match task {
+    :fish => true
+    :pinch(item) => ledger.place(item) == :camp
+    :wedge(item, tree) => ledger.place(item) == :hoard and ledger.is_free(tree, level)
+    :fetch(item) => ledger.place(item) is :wedged(stash) and stash.height == level
+  }
+}
+
+spec fn clash(a: Task, b: Task) -> Bool {
+  (a.item() is some(item) and b.item() == item)
+    or (a is :wedge(_, tree) and b is :wedge(_, other) and tree == other)
+}
 
 pub fn Season.new(take water: River, take ledger: Ledger) -> Season {
   Season { river: water, ledger }
@@ -178,7 +197,8 @@ pub fn Season.play_week(edit self, luck: Luck) -> List<Event> {
 
   start = self
   var events = List<Event>()
-  for dolphin in Dolphin.all {
+  for at, dolphin in Dolphin.all {
+    invariant every done in 0..at { @tasks[done] == :fish }
     invariant every item: Loot {
       moved_at(@river.level, (old @ledger).place(item), @ledger.place(item))
     }
@@ -211,23 +231,26 @@ pub fn Season.play_week(edit self, luck: Luck) -> List<Event> {
   @is_hungry = fish < 0
   if @is_hungry { events.push(:went_hungry) }
 
-  @jumpiness = @tasks.count(task => task is :pinch(_))
-  @tasks = [:fish; pod.size]
+  @jumpiness = start.tasks.count(task => task is :pinch(_))
   @week += 1
   events
 }
 
 fn Season.carry_out(edit self, dolphin: Dolphin, face: Roll) -> Event? {
-  claim identical(self, Season { ..old self, ledger: @ledger })
+  claim identical(self, Season { ..old self, ledger: @ledger, tasks: @tasks })
+  claim every other: Dolphin {
+    @task(other) == if other == dolphin { :fish } else { (old self).task(other) }
+  }
+
   claim every item: Loot {
     moved_at(@river.level, (old @ledger).place(item), @ledger.place(item))
   }
 
-  claim if @task(dolphin) is :pinch(item) and (old @ledger).place(item) == :camp {
+  claim if (old self).task(dolphin) is :pinch(item) {
     (@ledger.place(item) == :hoard) == odds.comes_good(@chance_to_pinch(dolphin, item), face)
   }
 
-  match @task(dolphin) {
+  match replace(edit @tasks[Int(dolphin)], :fish) {
     :fish => none
     :pinch(item) if odds.comes_good(@chance_to_pinch(dolphin, item), face) => {
       @ledger.pinch(item)

@@ -178,10 +178,22 @@ spec fn drowned(level: Height, before: Place) -> Bool {
   before is :wedged(stash) and stash.is_old and stash.height < level
 }
 
+spec fn Season.is_left_alone(self, item: Loot) -> Bool {
+  every at in 0..pod.size { @tasks[at].item() != item }
+}
+
 pub fn Season.play_week(edit self, luck: Luck) -> List<Event> {
   claim every item: Loot {
     moved_at(old @river.level, (old @ledger).place(item), @ledger.place(item))
       or (drowned(@river.level, (old @ledger).place(item)) and @ledger.place(item) == :adrift)
+  }
+
+  // Nothing that the pod was told to leave alone moves, unless the river takes it.
+  claim every item: Loot {
+    if (old self).is_left_alone(item) {
+      spec was = (old @ledger).place(item)
+      @ledger.place(item) == if drowned(@river.level, was) { :adrift } else { was }
+    }
   }
 
   // A week of fishing always ends a hunger, so the pod can't be stuck in one.
@@ -198,6 +210,12 @@ pub fn Season.play_week(edit self, luck: Luck) -> List<Event> {
   start = self
   var events = List<Event>()
   for at, dolphin in Dolphin.all {
+    invariant every item: Loot {
+      if start.is_left_alone(item) {
+        @is_left_alone(item) and @ledger.place(item) == start.ledger.place(item)
+      }
+    }
+
     invariant every done in 0..at { @tasks[done] == :fish }
     invariant every item: Loot {
       moved_at(@river.level, (old @ledger).place(item), @ledger.place(item))
@@ -244,6 +262,10 @@ fn Season.carry_out(edit self, dolphin: Dolphin, face: Roll) -> Event? {
 
   claim every item: Loot {
     moved_at(@river.level, (old @ledger).place(item), @ledger.place(item))
+  }
+
+  claim every item: Loot {
+    (old self).task(dolphin).item() == item or @ledger.place(item) == (old @ledger).place(item)
   }
 
   claim if (old self).task(dolphin) is :pinch(item) {

@@ -117,3 +117,11 @@ test "a pod that misses supper will only fish for a week" {
   _ = season.play_week(lucky)
   season.assign(:pipa, :pinch(:kettle))
 }
+
+test "each raider has a die of its own" {
+  var season = season_at(1, [])
+  season.assign(:pipa, :pinch(:kettle))
+  season.assign(:rosa, :pinch(:helmet))
+  expect season.play_week(Luck { ..lucky, pinches: [0, 9, 9, 0] })
+    == [:fumbled(:pipa, :kettle), :pinched(:rosa, :helmet)]
+}

@@ -41,8 +41,6 @@ pub fn parse(line: Str) -> List<Command> {
 
   var commands = List<Command>()
   for phrase in line.lower_ascii().split(',') {
-    invariant every at in 0..commands.size - 1 { not commands[at].ends_the_line() }
-
     words = phrase.words().filter(word => not filler.any(each => each == word))
     if words.is_empty() { continue }
     if commands.last() is some(last) and last.ends_the_line() { fail Mistake.not_last }

@@ -69,7 +69,7 @@ table omen(channel: Channel) -> Str {
   :needle => "Driftwood is knocking in the Needle"
 }
 
-fn warnings(edit page: Page, water: River) {
+pub fn warnings(edit page: Page, water: River) {
   for tree in ledger.Tree.all {
     if tree.channel is some(channel) and water.warning(channel) is some(risk) {
       page.entry(

@@ -61,7 +61,7 @@ fn obey(edit game: Game, orders: [Command]) -> Reply {
       }
       :go | :leave => {
         play_week(edit page, edit game)
-        while command == :leave and not game.is_dry() { play_week(edit page, edit game) }
+        if command == :leave { wait_for_dry_season(edit page, edit game) }
         show(edit page, game)
         if game.is_over() { ending.write(edit page, game.glee) }
       }
@@ -102,6 +102,17 @@ fn volunteer(now: Season, task: Task) -> Dolphin {
 fn play_week(edit page: Page, edit game: Game) {
   turn = game.flood + game.season.week
   for event in game.play_week() { page.entry("  - ", narration.event(event, turn)) }
+}
+
+// The skipped weeks aren't drawn, but their channels still give warning.
+fn wait_for_dry_season(edit page: Page, edit game: Game) {
+  while not game.is_dry() {
+    page.say(
+      "Week {game.season.week}: the pod fishes, with the water at {game.season.river.level} m."
+    )
+    screens.warnings(edit page, game.season.river)
+    play_week(edit page, edit game)
+  }
 }
 
 fn show(edit page: Page, game: Game) {

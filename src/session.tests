@@ -77,3 +77,19 @@ test "a whole game fits the terminal, and ends with the expedition going home" {
 
   expect game.is_over() and game.glee > 0
 }
+
+test "no channel is said to close without a warning printed that week" (seed: Int, leaves: Bool) {
+  var game = Game.new(seed), lines = copy opening(game, seed).lines
+  while not game.is_dry() {
+    lines.extend(respond(edit game, if leaves { "leave" } else { "go" }).page.lines)
+  }
+
+  for name in ["Sleeve", "Needle"] {
+    closing = lines.find("  - The {name} closes.") else panic("every channel closes in the end")
+    week =
+      lines[..closing].find_last_where(line => line.starts_with("Week") or line.starts_with("==="))
+    expect lines[(week else 0)..closing].any(line => {
+      line.starts_with("WARNING") and line.contains("{name} closes")
+    })
+  }
+}

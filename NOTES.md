@@ -18,3 +18,23 @@
 5. A triumph stays up until I fetch it, or a later flood rises above it.
 6. A higher hiding place earns more glee.
 7. A line that the game refuses changes nothing, so a typing mistake never costs me a week.
+
+## Other rules that a player would notice
+The game's `help` and `pod` give the rules for glee, fish, ponds and each dolphin. Besides those:
+- Every flood reaches at least 5 m and at most 15 m. Later floods tend to be bigger.
+- The river climbs 1 m a week, or 2 m after booming thunder. So it can skip an old stash's height,
+  and then that stash can't be rescued. The week's screen says when that may happen.
+- Once the river turns it never climbs again. It falls 1 m, then 2 m, and then the forest is dry.
+- Channels never close while the water is climbing, and reopen with the next flood. The fig needs none.
+- Each raid, even a failed one, takes 1 off the odds of the next week's pinches.
+- A thing that's pinched or fetched can be wedged from the next week on. A fork that's being emptied
+  can't be refilled in the same week.
+- The hoard is kept from year to year and earns nothing. The larder starts each flood at 4 fish.
+- What floats loose earns nothing that year, and can be pinched again in the next flood.
+- A stranded dolphin's wedge or fetch still counts. It feeds itself, and is back for the next flood.
+- Each sulker's share of the glee is rounded down, and an old stash's half is rounded up.
+- The surveyor revises his theory in each dry season with a new stash, even if it isn't the kettle.
+- An order that names no dolphin goes to whoever already has that thing to see to. Otherwise Pipa is
+  first to pinch, Tuca to wedge in safety, and Rosa to fetch or to risk a pond.
+- `go`, `leave` and `quit` have to be last on their line, so nobody is sent into a week unseen.
+- The end of the input quits. Nothing is saved.

@@ -68,6 +68,15 @@ pub fn Game.play_week(edit self) -> List<Event> {
 // The new flood frees anyone who was in a pond.
 pub fn Game.next_flood(edit self) {
   require @is_dry(), not @is_over()
+  claim every item: Loot {
+    match (old @season).ledger.place(item) {
+      :hoard => @season.ledger.place(item) == :hoard
+      :wedged(was) => @season.ledger.place(item) is :wedged(now)
+        and now.tree == was.tree
+        and now.height == was.height
+      else => true
+    }
+  }
 
   for (item, stash) in @season.ledger.stashes() { @found_at[Int(item)] = stash.height }
   @flood += 1

@@ -1,5 +1,6 @@
 import ./ledger { Place, Tree }
 import ./loot { Loot }
+import ./river { Channel }
 
 // Gives each dolphin any order that the game will take, however unwise.
 fn give_wild_orders(edit game: Game, edit rng: random.Rng) {
@@ -56,4 +57,71 @@ test "a seed gives the same river whatever the pod does" (seed: Int) {
     _ = idle.play_week()
     expect busy.season.river == idle.season.river
   }
+}
+
+// How often something came true, for each of the odds that it was given.
+type Record { tries: [Int; 11] = [0; 11], hits: [Int; 11] = [0; 11] }
+
+fn Record.note(edit self, tenths: Int, came_true: Bool) {
+  @tries[tenths] += 1
+  if came_true { @hits[tenths] += 1 }
+}
+
+// The rate has to be within four standard deviations, which for 0 or 10 in 10 means exact. With 200
+// tries, that's never as much as one and a half faces.
+fn Record.expect_honest(self, odds_given: [Int]) {
+  for tenths in odds_given { expect @tries[tenths] >= 200 }
+  for tenths, tries in @tries {
+    expect (10 * @hits[tenths] - tenths * tries).pow(2) <= 16 * tries * tenths * (10 - tenths)
+  }
+}
+
+test "in real games, rises, closings, strandings and pinches come at the odds that were given" {
+  var rises = Record {}, closings = Record {}, ponds = Record {}, pinches = Record {}
+  for seed in 0..400 {
+    var game = Game.new(seed), rng = random.stream(seed, 1)
+    while not game.is_over() {
+      if game.is_dry() { game.next_flood() }
+      give_wild_orders(edit game, edit rng)
+      before = game.season
+      _ = game.play_week()
+      after = game.season
+      rises.note(before.river.chance_of_rise(), after.river.level > before.river.level)
+      for channel in Channel.all {
+        if not before.river.is_open(channel) { continue }
+        closings.note(before.river.warning(channel) else 0, not after.river.is_open(channel))
+      }
+
+      for dolphin in Dolphin.all {
+        task = before.task(dolphin)
+        ponds.note(before.risk(task) else 0, after.pond(dolphin) != before.pond(dolphin))
+        if task is :pinch(item) {
+          pinches.note(before.chance_to_pinch(dolphin, item), after.ledger.place(item) == :hoard)
+        }
+      }
+    }
+  }
+
+  rises.expect_honest([0, 2, 3, 4, 5, 6, 7, 8, 9, 10])
+  closings.expect_honest([0, 1, 2, 3, 4, 5, 6, 7, 10])
+  ponds.expect_honest([0, 1, 2, 4, 7, 10])
+  pinches.expect_honest([1, 2, 3, 4, 5, 6, 7, 8, 9, 10])
+}
+
+test "later floods tend to be bigger, but any one may be smaller than the last" {
+  var totals = [0; loot.floods], falls = 0
+  for seed in 0..200 {
+    var game = Game.new(seed), last_crest = 0
+    while not game.is_over() {
+      if game.is_dry() { game.next_flood() }
+      while not game.is_dry() { _ = game.play_week() }
+      crest = game.season.river.crest
+      totals[game.flood - 1] += crest
+      if crest < last_crest { falls += 1 }
+      last_crest = crest
+    }
+  }
+
+  for later in 2..loot.floods { expect totals[later] > totals[later - 2] + 100 }
+  expect falls > 200
 }

@@ -11,6 +11,17 @@ test "a seed plays the same game again, and the end of the input quits" with sce
   })
 }
 
+test "each game without a seed is on a new river, whose number plays it again" with scenarios {
+  scenarios.run(main, autostart: false, () => {
+    played = run_command("", input: "leave\n")
+    expect run_command("", input: "leave\n") != played
+
+    (_, some(rest)) =
+      played.stdout.replace("\n", " ").cut_text("river number ") else panic("no seed")
+    expect run_command("--seed {rest.cut('.').0}", input: "leave\n") == played
+  })
+}
+
 test "a bad option is refused" with scenarios {
   scenarios.run(main, autostart: false, () => {
     expect run_command("--seed kettle").exit_code == 2

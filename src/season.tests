@@ -1,5 +1,30 @@
 import ./fixtures { lucky, season_at, second_season_at, unlucky }
 
+fn faces_of(luck: Luck) -> List<Int> {
+  var faces: List<Int> = [luck.weather.current, luck.weather.ants, luck.weather.thunder]
+  for face in luck.pinches { faces.push(face) }
+  faces
+}
+
+// If any two dice show each pair of faces equally often, each is fair and says nothing of the
+// other.
+test "a week's seven dice are fair, and independent of each other and of last week's" {
+  var rng = random.new(1), last_week = Luck.draw(edit rng), pairs = Map<[Int; 4], Int>()
+  for _ in 0..20_000 {
+    this_week = Luck.draw(edit rng)
+    faces = faces_of(last_week) + faces_of(this_week)
+    for a in 0..7 {
+      for b in a + 1..14 { pairs.increment([a, b, faces[a], faces[b]]) }
+    }
+
+    last_week = this_week
+  }
+
+  // There are 70 pairs of dice. Each count should be about 200, with a standard deviation of 14.
+  expect pairs.size == 70 * 100
+  expect pairs.all((_, count) => 130 <= count <= 270)
+}
+
 test "a thing is pinched one week, and wedged at the next week's waterline" {
   var season = season_at(3, [])
   season.assign(:pipa, :pinch(:kettle))

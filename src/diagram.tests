@@ -27,6 +27,17 @@ test "it shows the water, a sunken stash, an old one and a warning" {
   ]
 }
 
+test "a channel that has closed is shown as shut" {
+  var water = water_at(5)
+  water.flow(unlucky.weather)
+  expect draw(water, two_stashes()).last()
+    == `       open water          Sleeve: WARNING     Needle: SHUT`
+
+  water.flow(unlucky.weather)
+  expect draw(water, two_stashes()).last()
+    == `       open water          Sleeve: SHUT        Needle: SHUT`
+}
+
 test "the dry forest has no water in it, and a surveyor" {
   var water = water_at(5)
   while water.stage != :dry { water.flow(unlucky.weather) }

@@ -1,7 +1,8 @@
-// Seasons in known states, for the other tests.
+// Seasons in known states, and a way to read a page, for the other tests.
 import ./ledger { Ledger }
 import ./loot { Loot }
-import ./river { Height, River, Weather }
+import ./page { Page }
+import ./river { Ants, Height, River, Signs, Thunder, Weather }
 import ./season { Luck, Season }
 
 // Every pinch works, and the river climbs a metre.
@@ -25,6 +26,22 @@ pub fn water_at(level: Height) -> River {
   water
 }
 
+// A rising river that shows these signs. The ants always stampede below 5 m, and picnic from 14 m.
+pub fn water_showing(level: Height, ants: Ants, thunder: Thunder) -> River {
+  room = match ants {
+    :stampeding => 4
+    :marching => 2
+    :dithering | :picnicking => 0
+    :descending => -1
+  }
+
+  var water = River.new(level + room, lucky.weather)
+  while water.level < level - 1 { water.flow(lucky.weather) }
+  water.flow(Weather { ..lucky.weather, thunder: 3 * Int(thunder) })
+  expect water.level == level and water.stage == :rising(Signs { ants, thunder })
+  water
+}
+
 pub fn season_at(level: Height, hoard: [Loot]) -> Season {
   Season.new(water_at(level), stores(hoard))
 }
@@ -35,4 +52,20 @@ pub fn second_season_at(level: Height) -> Season {
   ledger.wedge(:kettle, :kapok, water_at(5), false)
   ledger.begin_flood(2)
   Season.new(water_at(level), ledger)
+}
+
+// A page's entries, each on one line with single spaces. A line that's indented by eight or more
+// goes on from the one above.
+pub fn entries(page: Page) -> List<Text> {
+  var found = List<Text>()
+  for line in page.lines {
+    words = line.words().list().join(" ")
+    if line.starts_with(" ".repeat(8)) and edit found.last() is some(last) {
+      last.add(" {words}")
+    } else {
+      found.push(words)
+    }
+  }
+
+  found
 }

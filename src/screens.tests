@@ -1,4 +1,80 @@
-import ./fixtures { season_at, second_season_at }
+import ./fixtures { entries, lucky, season_at, second_season_at, unlucky, water_at, water_showing }
+
+// What a part of the screen prints, with each entry unwrapped onto one line.
+fn printed(show: fn(edit Page)) -> List<Text> {
+  var page = Page.new()
+  show(edit page)
+  entries(page)
+}
+
+test "the signs are the river's own, and give the odds and the height of its rise" {
+  (ants, ant_words, chances) = each(
+    (Ants.marching, "The ants are marching upward in good order.", [7, 8, 9]),
+    (Ants.dithering, "The ants are dithering, and holding meetings.", [4, 5, 6]),
+    (Ants.descending, "The ants have started carrying the furniture back down.", [1, 2, 3]),
+  )
+
+  (thunder, thunder_words, height) = each(
+    (Thunder.silent, "No thunder upstream.", 7),
+    (Thunder.muttering, "Thunder mutters upstream.", 7),
+    (Thunder.booming, "Thunder booms upstream.", 8),
+  )
+
+  expect printed((edit page) => signs(edit page, water_showing(6, ants, thunder))) == [
+    "Signs: {ant_words} {thunder_words}",
+    "River: {chances[Int(thunder)]} in 10 that it climbs to {height} m. If not, this is the crest.",
+  ]
+}
+
+test "a stampede promises a rise, and a picnic rules one out" {
+  expect printed((edit page) => signs(edit page, water_showing(3, :stampeding, :booming))) == [
+    "Signs: The ants are stampeding up the trunks with their eggs. Thunder booms upstream.",
+    "River: 10 in 10 that it climbs to 5 m.",
+  ]
+
+  expect printed((edit page) => signs(edit page, water_showing(14, :picnicking, :silent))) == [
+    "Signs: The ants are having a picnic. No thunder upstream.",
+    "River: 0 in 10 that it climbs. This is the crest.",
+  ]
+}
+
+test "a falling river counts down its weeks" {
+  var water = water_at(6)
+  water.flow(unlucky.weather)
+  expect printed((edit page) => signs(edit page, water))
+    == ["River: Falling, from a crest of 6 m. Two weeks are left."]
+
+  water.flow(unlucky.weather)
+  expect printed((edit page) => signs(edit page, water))
+    == ["River: Falling, from a crest of 6 m. This is the last week."]
+
+  water.flow(unlucky.weather)
+  expect water.stage == :dry
+}
+
+test "each warning names its own channel's odds and tree" {
+  expect printed((edit page) => warnings(edit page, water_at(4))) == []
+  expect printed((edit page) => warnings(edit page, water_showing(6, :descending, :silent))) == [
+    "WARNING: 3 in 10 that the Sleeve closes this week, on anyone at the rubber. Mud is showing in the Sleeve.",
+    "WARNING: 8 in 10 that the Needle closes this week, on anyone at the kapok. Driftwood is knocking in the Needle.",
+  ]
+}
+
+test "the camp shows the plain odds, and a raid lowers them for a week" {
+  var now = season_at(1, [:umbrella])
+  now.assign(:pipa, :pinch(:boots))
+  expect printed((edit page) => belongings(edit page, now))
+    == ["Camp: kettle***(7) helmet**(6) boots*(9) - odds in 10. Pipa adds 2.", "Hoard: umbrella**"]
+
+  _ = now.play_week(lucky)
+  expect printed((edit page) => belongings(edit page, now)) == [
+    "Camp: kettle***(6) helmet**(5) - odds in 10, lowered by last week's raid. Pipa adds 2.",
+    "Hoard: umbrella** boots*",
+  ]
+
+  bare = season_at(1, [:kettle, :umbrella, :helmet, :boots])
+  expect printed((edit page) => belongings(edit page, bare))[0] == "Camp: Picked clean."
+}
 
 test "a week shows the signs, the odds and each warning that the river gives" (seed: Int) {
   var game = Game.new(seed)
@@ -41,6 +117,22 @@ test "an old triumph at the waterline is pointed out" {
   var page = Page.new()
   belongings(edit page, second_season_at(5))
   expect page.lines.last() == "Loose:   Fetch the kettle now, before the river climbs past."
+}
+
+test "an old triumph that the river would skip is pointed out, and no other" {
+  (level, thunder, notices) =
+    each((4, Thunder.booming, 1), (4, Thunder.muttering, 0), (3, Thunder.booming, 0))
+
+  now = Season.new(water_showing(level, :stampeding, thunder), second_season_at(1).ledger)
+  expect printed((edit page) => belongings(edit page, now))[2..]
+    == List.filled(notices, "Loose: A rise would sweep the kettle away before anyone could reach.")
+}
+
+test "the accounts still list a thing that's adrift" {
+  var now = second_season_at(5)
+  _ = now.play_week(lucky)
+  expect printed((edit page) => accounts(edit page, now))[0]
+    == "kettle*** adrift, and will be back in camp for the next flood"
 }
 
 test "the accounts list each shipped object once" {

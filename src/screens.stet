@@ -100,12 +100,11 @@ fn belongings(edit page: Page, now: Season) {
   hoard = now.ledger.items_at(:hoard).map(item => starred(item))
   if not hoard.is_empty() { page.entry("Hoard:   ", hoard.join(" ")) }
 
-  :rising(seen) = now.river.stage else return
-  for (item, stash) in now.ledger.stashes() {
-    if not stash.is_old { continue }
+  for item in Loot.all {
+    if not now.would_float(item) { continue }
     if now.is_at_waterline(item) {
       page.entry("Loose:   ", "Fetch the {item.name} now, before the river climbs past.")
-    } else if stash.height < now.river.level + seen.thunder.lift {
+    } else {
       page.entry("Loose:   ", "A rise would sweep the {item.name} away before anyone could reach.")
     }
   }

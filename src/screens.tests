@@ -1,4 +1,6 @@
-import ./fixtures { entries, lucky, season_at, second_season_at, unlucky, water_at, water_showing }
+import ./fixtures {
+  entries, lucky, season_at, second_season_at, stores, unlucky, water_at, water_showing,
+}
 
 // What a part of the screen prints, with each entry unwrapped onto one line.
 fn printed(show: fn(edit Page)) -> List<Text> {
@@ -126,6 +128,19 @@ test "an old triumph that the river would skip is pointed out, and no other" {
   now = Season.new(water_showing(level, :stampeding, thunder), second_season_at(1).ledger)
   expect printed((edit page) => belongings(edit page, now))[2..]
     == List.filled(notices, "Loose: A rise would sweep the kettle away before anyone could reach.")
+}
+
+test "nothing is said to be in danger from a river that can't climb" {
+  // Booming thunder at 13 m makes it 15 m, and muttering makes it 14 m.
+  var last_year = water_showing(13, :dithering, each(Thunder.booming, Thunder.muttering))
+  last_year.flow(lucky.weather)
+  var book = stores([:kettle])
+  book.wedge(:kettle, :kapok, last_year, false)
+  book.begin_flood(2)
+  now = Season.new(water_showing(14, :picnicking, :booming), book)
+  expect printed((edit page) => belongings(edit page, now))
+      .filter(line => line.starts_with("Loose"))
+    == []
 }
 
 test "the accounts still list a thing that's adrift" {

@@ -157,6 +157,15 @@ pub fn Season.is_at_waterline(self, item: Loot) -> Bool {
   @ledger.place(item) is :wedged(stash) and stash.height == @river.level
 }
 
+// Whether the river may rise this week, and would then take this from its tree.
+pub fn Season.would_float(self, item: Loot) -> Bool {
+  claim if result { @river.chance_of_rise() > 0 }
+
+  :rising(signs) = @river.stage else return false
+  :wedged(stash) = @ledger.place(item) else return false
+  @river.chance_of_rise() > 0 and stash.is_old and stash.height < @river.level + signs.thunder.lift
+}
+
 // Nothing moves until the week is played, so an order can be changed freely.
 pub fn Season.assign(edit self, dolphin: Dolphin, task: Task) {
   claim identical(self, Season { ..old self, tasks: @tasks })
@@ -193,6 +202,13 @@ pub fn Season.play_week(edit self, luck: Luck) -> List<Event> {
     if (old self).is_left_alone(item) {
       spec was = (old @ledger).place(item)
       @ledger.place(item) == if drowned(@river.level, was) { :adrift } else { was }
+    }
+  }
+
+  // A rise takes just what the player was told that it would.
+  claim every item: Loot {
+    if @river.level > old @river.level and (old self).is_left_alone(item) {
+      (@ledger.place(item) != (old @ledger).place(item)) == (old self).would_float(item)
     }
   }
 

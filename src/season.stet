@@ -72,6 +72,19 @@ spec fn clash(a: Task, b: Task) -> Bool {
     or (a is :wedge(_, tree) and b is :wedge(_, other) and tree == other)
 }
 
+// These two are kept apart from `route`, to check it.
+spec fn tree_behind(channel: Channel) -> Tree {
+  match channel {
+    :sleeve => :rubber
+    :needle => :kapok
+  }
+}
+
+spec fn is_trip_to(tree: Tree, task: Task, ledger: Ledger) -> Bool {
+  (task is :wedge(_, chosen) and chosen == tree)
+    or (task is :fetch(item) and ledger.place(item) is :wedged(stash) and stash.tree == tree)
+}
+
 pub fn Season.new(take water: River, take ledger: Ledger) -> Season {
   Season { river: water, ledger }
 }
@@ -166,10 +179,23 @@ pub fn Season.would_float(self, item: Loot) -> Bool {
   @river.chance_of_rise() > 0 and stash.is_old and stash.height < @river.level + signs.thunder.lift
 }
 
+// The rules of an order, which `refusal` has to match in both directions.
+spec fn Season.allows(self, dolphin: Dolphin, task: Task) -> Bool {
+  @pond(dolphin) is none
+    and (task == :fish or not @is_hungry)
+    and is_possible(task, @ledger, @river.level)
+    and Channel.all.all(
+      way => @river.is_open(way) or not is_trip_to(tree_behind(way), task, @ledger)
+    )
+    and Dolphin.all.all(other => other == dolphin or not clash(task, @task(other)))
+}
+
 // Nothing moves until the week is played, so an order can be changed freely.
 pub fn Season.assign(edit self, dolphin: Dolphin, task: Task) {
   claim identical(self, Season { ..old self, tasks: @tasks })
+  claim succeeds == (old self).allows(dolphin, task)
   claim if fails { @tasks == old @tasks } else { @task(dolphin) == task }
+  claim every other: Dolphin { other == dolphin or @task(other) == (old self).task(other) }
 
   if @refusal(dolphin, task) is some(reason) { fail reason }
   @tasks[Int(dolphin)] = task
@@ -191,7 +217,32 @@ spec fn Season.is_left_alone(self, item: Loot) -> Bool {
   every at in 0..pod.size { @tasks[at].item() != item }
 }
 
+// The ledger shows this dolphin's order as done, with a pinch settled by this face.
+spec fn Season.is_done(self, dolphin: Dolphin, face: Roll, after: Ledger) -> Bool {
+  match @task(dolphin) {
+    :fish => true
+    :pinch(item) => after.place(item)
+      == if odds.comes_good(@chance_to_pinch(dolphin, item), face) { :hoard } else { :camp }
+    :wedge(item, tree) => after.place(item)
+      == :wedged(Stash { tree, height: @river.level, has_flourish: dolphin.has_flourish })
+    :fetch(item) => after.place(item) == :hoard
+  }
+}
+
+fn flowed(take water: River, weather: Weather) -> River {
+  water.flow(weather)
+  water
+}
+
 pub fn Season.play_week(edit self, luck: Luck) -> List<Event> {
+  // The river moves once, so its own claims hold of the week.
+  claim @river == flowed(old @river, luck.weather)
+
+  // Every order is carried out, each raider rolls its own die, and no order lasts into next week.
+  claim every dolphin: Dolphin {
+    (old self).is_done(dolphin, luck.pinches[Int(dolphin)], @ledger) and @task(dolphin) == :fish
+  }
+
   claim every item: Loot {
     moved_at(old @river.level, (old @ledger).place(item), @ledger.place(item))
       or (drowned(@river.level, (old @ledger).place(item)) and @ledger.place(item) == :adrift)
@@ -223,6 +274,15 @@ pub fn Season.play_week(edit self, luck: Luck) -> List<Event> {
           and odds.goes_wrong(risk, luck.weather.current)))
   }
 
+  // Nobody lands in a pond unless it was sent behind a channel that warned, and then closed.
+  claim every dolphin: Dolphin {
+    @pond(dolphin) == (old self).pond(dolphin)
+      or (@pond(dolphin) is some(channel)
+        and is_trip_to(tree_behind(channel), (old self).task(dolphin), old @ledger)
+        and (old @river).warning(channel) is not none
+        and not @river.is_open(channel))
+  }
+
   start = self
   var events = List<Event>()
   for at, dolphin in Dolphin.all {
@@ -233,6 +293,11 @@ pub fn Season.play_week(edit self, luck: Luck) -> List<Event> {
     }
 
     invariant every done in 0..at { @tasks[done] == :fish }
+    invariant every waiting in at..pod.size { @tasks[waiting] == start.tasks[waiting] }
+    invariant every done: Dolphin {
+      if Int(done) < at { start.is_done(done, luck.pinches[Int(done)], @ledger) }
+    }
+
     invariant every item: Loot {
       moved_at(@river.level, (old @ledger).place(item), @ledger.place(item))
     }
@@ -284,9 +349,7 @@ fn Season.carry_out(edit self, dolphin: Dolphin, face: Roll) -> Event? {
     (old self).task(dolphin).item() == item or @ledger.place(item) == (old @ledger).place(item)
   }
 
-  claim if (old self).task(dolphin) is :pinch(item) {
-    (@ledger.place(item) == :hoard) == odds.comes_good(@chance_to_pinch(dolphin, item), face)
-  }
+  claim (old self).is_done(dolphin, face, @ledger)
 
   match replace(edit @tasks[Int(dolphin)], :fish) {
     :fish => none

@@ -1,10 +1,10 @@
 // Seven floods, and the glee that carries from one to the next.
 import random
 import ./glee { Tally }
-import ./ledger { Ledger }
+import ./ledger { Ledger, Stash }
 import ./loot { Flood, Loot }
 import ./pod { Dolphin, Task }
-import ./river { Height, River, Weather }
+import ./river { Channel, Height, River, Weather }
 import ./season { Event, Luck, Season }
 
 // Floods tend to grow, but any one may be two metres more or less than this.
@@ -48,13 +48,27 @@ pub fn Game.last_found(self, item: Loot) -> Height? { @found_at[Int(item)] }
 
 pub fn Game.assign(edit self, dolphin: Dolphin, task: Task) {
   require not @is_dry()
+  claim identical(self, Game { ..old self, season: @season })
+  claim @season.ledger == (old @season).ledger and @season.river == (old @season).river
 
   @season.assign(dolphin, task)
+}
+
+// Only the claim below uses this.
+fn played(take now: Season, take rng: random.Rng) -> (Season, random.Rng, List<Event>) {
+  luck = Luck.draw(edit rng)
+  events = now.play_week(luck)
+  (now, rng, events)
 }
 
 pub fn Game.play_week(edit self) -> List<Event> {
   require not @is_dry()
   claim @glee >= old @glee
+  claim @glee == old @glee + if @is_dry() { @tally().earned } else { 0 }
+  claim @flood == old @flood
+
+  // The season is played once, on fresh dice, so its own claims hold of the game.
+  claim identical((@season, @rng, result), played(old @season, old @rng))
 
   events = @season.play_week(Luck.draw(edit @rng))
   if @is_dry() {
@@ -70,13 +84,20 @@ pub fn Game.next_flood(edit self) {
   require @is_dry(), not @is_over()
   claim every item: Loot {
     match (old @season).ledger.place(item) {
+      :england => @season.ledger.place(item)
+        == if item.arrives <= @flood { :camp } else { :england }
+      :camp | :adrift => @season.ledger.place(item) == :camp
       :hoard => @season.ledger.place(item) == :hoard
-      :wedged(was) => @season.ledger.place(item) is :wedged(now)
-        and now.tree == was.tree
-        and now.height == was.height
-      else => true
+      :wedged(was) => @season.ledger.place(item) == :wedged(Stash { ..was, is_old: true })
     }
   }
+
+  claim @flood == old @flood + 1 and @glee == old @glee
+  claim every dolphin: Dolphin {
+    @season.pond(dolphin) is none and @season.task(dolphin) == :fish
+  }
+
+  claim every channel: Channel { @season.river.is_open(channel) }
 
   for (item, stash) in @season.ledger.stashes() { @found_at[Int(item)] = stash.height }
   @flood += 1

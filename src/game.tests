@@ -1,6 +1,5 @@
 import ./ledger { Place, Tree }
 import ./loot { Loot }
-import ./river { Channel }
 
 // Gives each dolphin any order that the game will take, however unwise.
 fn give_wild_orders(edit game: Game, edit rng: random.Rng) {

@@ -32,6 +32,19 @@ pub table chance_of_rise(ants: Ants, thunder: Thunder) -> Tenths {
   :picnicking | _          => 0
 }
 
+// The signs mean what they seem to: busier ants always give better odds, whatever the thunder, and
+// louder thunder never gives worse odds or a smaller rise.
+pub proof fn signs_point_the_right_way(a: Signs, b: Signs) {
+  claim if Int(a.ants) < Int(b.ants) {
+    chance_of_rise(a.ants, a.thunder) > chance_of_rise(b.ants, b.thunder)
+  }
+
+  claim if a.ants == b.ants and Int(a.thunder) > Int(b.thunder) {
+    chance_of_rise(a.ants, a.thunder) >= chance_of_rise(b.ants, b.thunder)
+      and a.thunder.lift >= b.thunder.lift
+  }
+}
+
 // After the crest, the pod gets one week of each of `turned` and `draining`.
 pub type Stage = rising(Signs) | turned | draining | dry
 
@@ -61,6 +74,7 @@ pub type River {
   swell: Height,                   // About where the ants lose interest. The player never sees it.
 }
   claim @level <= @crest
+  claim @stage is :rising(_) or @crest >= lowest_crest
   claim match @stage {
     :rising(signs) => @level >= 1
       and @level == @crest
@@ -72,6 +86,9 @@ pub type River {
   }
 
 pub fn River.new(swell: Height, weather: Weather) -> River {
+  claim result.level == 1 and result.stage is :rising(_)
+  claim every channel: Channel { result.is_open(channel) and result.warning(channel) is none }
+
   River { level: 1, crest: 1, stage: :rising(read_signs(1, swell, weather)), swell }
 }
 
@@ -130,6 +147,14 @@ pub fn River.flow(edit self, weather: Weather) {
   }
 
   claim @crest == max(old @crest, @level)
+
+  // Once it fails to rise it never climbs again, and the weeks that are left are certain.
+  claim match old @stage {
+    :rising(_) if @level > old @level => @stage is :rising(_)
+    :rising(_) => @stage == :turned and @level == old @level - 1
+    :turned => @stage == :draining and @level == old @level - 2
+    :draining | :dry => @stage == :dry
+  }
 
   // A channel closes at exactly the odds of its warning, so never without one, and never while the
   // water is still climbing.

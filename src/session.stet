@@ -25,8 +25,20 @@ pub fn prompt(game: Game) -> Str {
   if game.is_dry() { "Say 'go' when you're ready for the rains." } else { "Your orders?" }
 }
 
+spec fn is_same_week(before: Game, after: Game) -> Bool {
+  after.flood == before.flood
+    and after.glee == before.glee
+    and after.season.week == before.season.week
+    and after.season.river == before.season.river
+    and after.season.ledger == before.season.ledger
+}
+
 pub fn respond(edit game: Game, line: Str) -> Reply {
   claim if result.was_refused { identical(game, old game) }
+
+  // Time only passes on a line that's understood from end to end, and that asks for it.
+  claim is_same_week(old game, game)
+    or (commands.parse(line) returns orders and orders.any(command => command is :go | :leave))
 
   // The line is tried on a copy, so that a slip late in it doesn't leave half a plan.
   var draft = game
@@ -48,8 +60,12 @@ pub fn respond(edit game: Game, line: Str) -> Reply {
 }
 
 fn obey(edit game: Game, orders: [Command]) -> Reply {
+  claim is_same_week(old game, game) or orders.any(command => command is :go | :leave)
+
   var page = Page.new()
-  for command in orders {
+  for at, command in orders {
+    invariant is_same_week(old game, game) or orders[..at].any(done => done is :go | :leave)
+
     match command {
       :order(named, task) => {
         if game.is_dry() { fail Objection.forest_is_dry }

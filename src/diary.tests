@@ -35,6 +35,7 @@ test "he finds the kettle, and revises his theory only when there's something ne
 
 test "he has a new theory for every flood, and a new remark for every thing" {
   expect Set.of([1, 2, 3, 4, 5, 6, 7].map(number => theory(number))).size == loot.floods
+  expect Set.of([1, 2, 3, 4, 5, 6, 7].map(flood => opening(flood))).size == loot.floods
   expect Set.of(Loot.all.map(item => "{first_remark(item)}")).size == loot.count
 }
 
@@ -50,5 +51,60 @@ test "he mentions everything that has left the camp, however busy the year" (see
     for item in Loot.all {
       if game.season.ledger.place(item) is not :england | :camp { expect entry.contains(item.name) }
     }
+  }
+}
+
+test "a remark on a second sighting has the old height right, and which way the thing went" {
+  turn = each(0..9)
+  stash = Stash { tree: :fig, height: 9 }
+  (up, down) = (later_remark(7, stash, turn), later_remark(13, stash, turn))
+  expect up.contains("7") or up.starts_with("A gain of 2.")
+  expect down.contains("13") and down != later_remark(7, stash, turn).replace("7", "13")
+  expect ["The very same height", "No higher"].any(
+    start => later_remark(9, stash, turn).starts_with(start)
+  )
+}
+
+test "he gives each new stash its true height and tree, and dwells on only a few old friends" (
+  seed: Int,
+) {
+  var game = Game.new(seed), last_seen = Map<Loot, Int>()
+  for flood in 1..=loot.floods {
+    while not game.is_dry() {
+      for dolphin in Dolphin.all {
+        // The kettle goes up first, so that it's often the lowest.
+        tasks =
+          Loot.all.flat_map(item => [Task.wedge(item, :fig), :wedge(item, :rubber), :pinch(item)])
+        if tasks.first_where(task => game.season.refusal(dolphin, task) is none) is some(task) {
+          game.assign(dolphin, task)
+        }
+      }
+
+      _ = game.play_week()
+    }
+
+    paragraphs = finds(game)
+    var repeats = 0
+    for (item, stash) in game.season.ledger.stashes().sorted_by(((_, stash)) => -stash.height) {
+      if stash.is_old { continue }
+      spot = "{stash.height} {if stash.height == 1 { "metre" } else { "metres" }} up the {stash.tree.name} tree."
+      if last_seen.get(item) is some(was) {
+        again = "The {item.name} again, now {spot} "
+        remarks = paragraphs.filter_map(line => line.strip_prefix(again).map(rest => "{rest}"))
+        expect remarks.size == if item == :kettle or repeats < 2 { 1 } else { 0 }
+        expect remarks.all(
+          remark => [0, 1, 2, 3, 4, 5, 6, 7, 8].any(
+            turn => remark == later_remark(was, stash, turn)
+          )
+        )
+        repeats += 1
+      } else {
+        expect paragraphs.has("Found my {item.name} {spot} {first_remark(item)}")
+      }
+
+      last_seen[item] = stash.height
+    }
+
+    if flood < loot.floods { game.next_flood() }
   }
 }

@@ -124,6 +124,12 @@ expect event(:pinched(:pipa, :kettle), 4)
   == "Pipa pinches the kettle in the middle of an inventory."
 
 expect event(:closed(:needle), 0) == "The Needle closes."
+expect refusal(:in_a_pond(:tuca)) == "Tuca is in a pond until the next flood."
+
+expect refusal(:channel_is_closed(:kapok, :needle))
+  == "Nobody can reach the kapok, since the Needle has closed."
+
+expect refusal(:fork_is_taken(:fig, :wig)) == "The fig's fork at this height is taken by the wig."
 expect mistake(:ambiguous("b", ["boots", "bathtub"])) == "'b' could be boots or bathtub."
 expect quoted("\u{1b}[2J") == "'?[2J'"
 expect quoted("e".repeat(100)) == "'{"e".repeat(24)}...'"

@@ -45,13 +45,14 @@ fn Notebook.at(self, place: Place) -> List<Loot> {
   Loot.all.filter(item => @places[Int(item)] == place)
 }
 
-fn Notebook.waiting_glee(self) -> Int {
-  gross = Loot.all.sum(item => {
+fn Notebook.gross_glee(self) -> Int {
+  Loot.all.sum(item => {
     if @places[Int(item)] is :wedged(stash) { stash_glee(item, stash) } else { 0 }
   })
-
-  gross - @sulkers.sum(dolphin => gross * dolphin.sulk / 100)
 }
+
+fn Notebook.sulk(self, dolphin: Dolphin) -> Int { @gross_glee() * dolphin.sulk / 100 }
+fn Notebook.waiting_glee(self) -> Int { @gross_glee() - @sulkers.sum(dolphin => @sulk(dolphin)) }
 
 fn Notebook.begin_flood(edit self) {
   self = Notebook { places: @places, flood: @flood + 1, glee: @glee }
@@ -129,6 +130,32 @@ fn Notebook.check_week(self, screen: Page) {
     }
 
   expect after(screen, "Glee: ") == "{@glee} so far, and {@waiting_glee()} waiting in the trees."
+}
+
+// A dry season ends with a line for each stash and each sulker, and then their sum.
+fn Notebook.check_scores(self, screen: Page) {
+  var scores = List<Text>()
+  for item in Loot.all {
+    :wedged(stash) = @places[Int(item)] else continue
+    note = if stash.is_old {
+      ", an old joke"
+    } else if stash.has_flourish {
+      ", with a flourish"
+    } else {
+      ""
+    }
+
+    scores.push(
+      "{stash_glee(item, stash)} {item.name}, {stash.height} m up the {stash.tree.name}{note}"
+    )
+  }
+
+  for dolphin in @sulkers.sorted_by(dolphin => Int(dolphin)) {
+    scores.push("{-@sulk(dolphin)} {dolphin.title}, sulking in a pond")
+  }
+
+  scores.push("{@waiting_glee()} glee this year, and {@glee} in all")
+  expect entries(screen).split_where(line => line == "").any(paragraph => paragraph == scores)
 }
 
 // Tries a few orders for each dolphin. Many are refused, and those that aren't go into the plan.
@@ -265,7 +292,7 @@ test "all that a whole game prints agrees with a notebook kept from it" (seed: I
     }
 
     book.glee += book.waiting_glee()
-    expect entries(screen).has("{book.waiting_glee()} glee this year, and {book.glee} in all")
+    book.check_scores(screen)
     if flood < 7 { screen = respond(edit game, "go").page }
   }
 

@@ -1,7 +1,7 @@
 import random
 import ./ledger
 import ./loot
-import ./fixtures { season_at, unlucky }
+import ./fixtures { entries, season_at, unlucky }
 
 test "orders go to the best free dolphins, until none is left" {
   var game = Game.new(1)
@@ -28,6 +28,61 @@ test "a slip anywhere in a line cancels all of it" {
   reply = respond(edit game, each("p kettle, p moon, go", "p kettle, w boots fig, go", "go, go"))
   expect reply.was_refused and reply.page.lines.last() == "Nothing on that line was done."
   expect game.season == Game.new(1).season
+}
+
+test "a refused line says what was wrong with it, and changes nothing" {
+  (line, words) = each(
+    ("pinch flag", "The camp has no flag to pinch. Try 'ledger'."),
+    (
+      "wedge boots fig",
+      "The hoard has no boots yet. A thing is pinched or fetched one week, and wedged in a later one.",
+    ),
+    ("fetch boots", "No tree has the boots at the waterline, and dolphins can't climb."),
+    ("rosa pinch kettle", "Pipa is seeing to the kettle. Say 'pipa fish' first."),
+    ("pinch moon", "The expedition owns nothing called 'moon'. Try 'ledger'."),
+    ("wedge boots oak", "There's no tree called 'oak'. Choose fig, rubber or kapok."),
+    ("goo", "The pod doesn't know 'goo'. Try 'help'."),
+    ("leav", "The pod doesn't know 'leav'. Try 'help'."),
+    ("go on", "Say it like this: go."),
+    ("tuca", "Say it like this: tuca fish, pinch, wedge or fetch."),
+  )
+
+  var game = Game.new(1)
+  _ = respond(edit game, "pinch kettle")
+  before = game.season
+  reply = respond(edit game, line)
+  expect reply.was_refused and reply.page.lines.join(" ") == words
+  expect game.season == before
+}
+
+test "'pod' gives each dolphin's talent and sulk, and the rules bear the talents out" {
+  var game = Game.new(1)
+  expect entries(respond(edit game, "pod").page) == [
+    "Bolha Mostly stomach. Catches 1 more fish. In a pond, costs 25%.",
+    "Pipa Has an alibi. Adds 2 to the odds of a pinch. In a pond, costs 25%.",
+    "Tuca An artist. What he wedges counts one more star. In a pond, costs 40%.",
+    "Rosa A grandmother, who has seen ponds before. In a pond, costs 10%.",
+  ]
+
+  expect Dolphin.all.map(dolphin => game.season.chance_to_pinch(dolphin, :kettle)) == [7, 9, 7, 7]
+}
+
+test "'leave' plays the same weeks as 'go', with each one's water, warnings and news" (seed: Int) {
+  var patient = Game.new(seed), hasty = Game.new(seed), expected = List<Text>()
+  var screen = respond(edit patient, "pinch kettle, go").page
+  loop {
+    expected.extend(entries(screen).filter(line => line.starts_with("- ")))
+    if patient.is_dry() { break }
+    now = patient.season
+    expected.push("Week {now.week}: the pod fishes, with the water at {now.river.level} m.")
+    expected.extend(entries(screen).filter(line => line.starts_with("WARNING: ")))
+    screen = respond(edit patient, "go").page
+  }
+
+  expect entries(respond(edit hasty, "pinch kettle, leave").page)
+      .filter(line => ["- ", "Week ", "WARNING: "].any(start => line.starts_with(start)))
+    == expected
+  expect (hasty.season, hasty.glee) == (patient.season, patient.glee)
 }
 
 test "an empty line shows the plan, and takes no time" {

@@ -63,9 +63,7 @@ fn obey(edit game: Game, orders: [Command]) -> Reply {
   claim is_same_week(old game, game) or orders.any(command => command is :go | :leave)
 
   var page = Page.new()
-  for at, command in orders {
-    invariant is_same_week(old game, game) or orders[..at].any(done => done is :go | :leave)
-
+  for command in orders {
     match command {
       :order(named, task) => {
         if game.is_dry() { fail Objection.forest_is_dry }

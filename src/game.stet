@@ -50,6 +50,8 @@ pub fn Game.assign(edit self, dolphin: Dolphin, task: Task) {
   require not @is_dry()
   claim identical(self, Game { ..old self, season: @season })
   claim @season.ledger == (old @season).ledger and @season.river == (old @season).river
+  claim succeeds == ((old @season).refusal(dolphin, task) is none)
+  claim if succeeds { @season.task(dolphin) == task }
 
   @season.assign(dolphin, task)
 }

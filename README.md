@@ -25,21 +25,33 @@ On river 3, these lines get you a first diary entry, though a bolder pod would w
     leave
 
 ## What's proved
+These are about the game's state. The proofs stop short of the words on the screen.
 - A thing goes into a tree, or is fetched from one, only at that week's waterline.
 - Each object has exactly one place, and no two share a fork. In a week, a thing that nobody has an
   order for stays put, unless it's an old stash that the water has risen above. Between floods,
-  the hoard and the stashes stay where they are.
+  the hoard and the stashes stay where they are, and what was adrift goes back to the camp.
+- An order is accepted exactly when its dolphin isn't in a pond, the pod isn't hungry (fishing is
+  always fine), the thing is in the right place, the fork is free, the channel is open, and no other
+  dolphin has that thing or fork. An accepted order is carried out that week, though a pinch may miss.
 - Odds of "n in 10" come true on exactly n faces of a ten-sided die: for the river's rise, a channel's
-  closing, a stranding and a pinch.
-- A channel closes only in a week when the river has a warning for it, and a dolphin is stranded
-  only if its order had a risk.
+  closing, a stranding and a pinch. Each week is played on a new draw of dice, with one for each raider.
+- Busier ants always mean better odds of a rise, and louder thunder never means worse. Every flood
+  reaches 5 m. Once it turns, it falls 1 m, then 2 m, and then the forest is dry.
+- A channel closes only in a week when the river has a warning for it. A dolphin is stranded only if
+  it was sent to the tree behind such a channel. A new flood opens the channels and frees the pod.
+- Of the stashes that nobody fetches, a rise takes exactly those that the rules had marked as loose.
 - The same stash earns more glee if it's higher, and a year's sulks never cost earlier years' glee.
-- A line that's refused leaves the game as it was.
+- A line that's refused leaves the game as it was, and time only passes on a line that's read as
+  having `go` or `leave` in it.
 
 ## What's only tested
-- That the die is fair, and that each raider rolls its own.
-- That the screens print those odds, warnings and places, and that the diary leaves nothing out.
-- Which lines are accepted, which channel leads to which tree, the fishing, and the sums of glee.
+- That the dice are fair and independent, and that in real games things happen as often as their
+  odds say. That later floods tend to be bigger.
+- That the screens print those signs, odds, warnings, loose stashes and places. There are examples of
+  each, and src/reader.tests plays whole games and holds the screens to a notebook kept from them.
+- That the diary has the right heights and leaves nothing out.
+- How a typed line is read, that a good one is obeyed, and which dolphin takes an unnamed order.
+- How the odds of a pinch or a closing are worked out, the fishing, and the sums of glee.
 - That a game ends after seven floods, fits 78 columns and doesn't crash. Its arithmetic and
-  indexes are also checked at run time.
+  indexes are also checked at run time, as is that no week is played in a dry forest.
 - That it pays to linger and to take some risks, but not every risk.

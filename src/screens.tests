@@ -115,6 +115,23 @@ test "the plan gives each order's odds, prize and danger" {
   ]
 }
 
+// Sends the whole pod after these things, so that nobody fishes.
+fn raid(edit now: Season, targets: [Loot]) {
+  for at, dolphin in Dolphin.all { now.assign(dolphin, :pinch(targets[at])) }
+}
+
+test "a short supper in a flood's last week isn't said to cost a week" {
+  var water = water_at(5)
+  water.flow(unlucky.weather)
+  var now = Season.new(water, stores([]))
+  raid(edit now, [:kettle, :umbrella, :helmet, :boots])
+  _ = now.play_week(unlucky)
+  raid(edit now, [:kettle, :umbrella, :helmet, :boots])
+  expect now.river.stage == :draining
+  expect printed((edit page) => plan(edit page, now)).last()
+    == "That's 4 fish short, but in the last week it costs nothing."
+}
+
 test "an old triumph at the waterline is pointed out" {
   var page = Page.new()
   belongings(edit page, second_season_at(5))

@@ -252,6 +252,12 @@ fn Notebook.follow_news(edit self, news: Str, screen: Page, plan: Page) {
   }
 }
 
+// The plan threatens a week of fishing exactly when the next screen imposes one.
+fn check_hunger_was_foretold(plan: Page, next: Page) {
+  was_threatened = entries(plan).any(line => line.contains("next week fishing"))
+  expect was_threatened == (after(next, "Fish: None.") is not none)
+}
+
 // The water does one of the things that the River line said that it might.
 fn Notebook.follow_river(edit self, screen: Page, next: Page) {
   (level, next_level) = (water_level(screen), water_level(next))
@@ -285,6 +291,7 @@ test "all that a whole game prints agrees with a notebook kept from it" (seed: I
         if line.strip_prefix("  - ") is some(news) { book.follow_news(news, screen, plan) }
       }
 
+      check_hunger_was_foretold(plan, next)
       book.follow_river(screen, next)
       book.check_diagram(next)
       book.check_ledger(respond(edit game, "ledger").page)

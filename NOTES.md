@@ -30,7 +30,9 @@ The game's `help` and `pod` give the rules for glee, fish, ponds and each dolphi
 - Each raid, even a failed one, takes 1 off the odds of the next week's pinches.
 - A thing that's pinched or fetched can be wedged from the next week on. A fork that's being emptied
   can't be refilled in the same week.
-- The hoard is kept from year to year and earns nothing. The larder starts each flood at 4 fish.
+- The hoard is kept from year to year and earns nothing.
+- Each flood starts with 4 fish and a fed pod, so a short supper in the last week costs nothing, and
+  the plan says so.
 - What floats loose earns nothing that year, and can be pinched again in the next flood.
 - A stranded dolphin's wedge or fetch still counts. It feeds itself, and is back for the next flood.
 - Each sulker's share of the glee is rounded down, and an old stash's half is rounded up.

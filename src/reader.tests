@@ -175,7 +175,8 @@ fn Notebook.give_orders(self, edit game: Game, edit rng: random.Rng) {
 }
 
 // Writes down the week's supper and raids, which the plan has to have foretold.
-fn Notebook.follow_plan(edit self, plan: Page, level: Int) {
+fn Notebook.follow_plan(edit self, screen: Page, plan: Page) {
+  level = water_level(screen)
   var fish = max(@fish, 0), raids = 0
   for dolphin in Dolphin.all {
     doing = after(plan, "{dolphin.title} ") else panic("{dolphin.title} isn't in the plan")
@@ -199,10 +200,12 @@ fn Notebook.follow_plan(edit self, plan: Page, level: Int) {
   @fish = min(fish, 10)
   @raids = raids
   expect entries(plan).last()
-    == if fish < 0 {
-      "That's {-fish} fish short! The pod would spend all of next week fishing."
-    } else {
+    == if fish >= 0 {
       "That leaves {@fish} fish."
+    } else if screen.text().contains("This is the last week.") {
+      "That's {-fish} fish short, but in the last week it costs nothing."
+    } else {
+      "That's {-fish} fish short! The pod would spend all of next week fishing."
     }
 }
 
@@ -285,7 +288,7 @@ test "all that a whole game prints agrees with a notebook kept from it" (seed: I
       book.check_week(screen)
       book.give_orders(edit game, edit rng)
       plan = respond(edit game, "").page
-      book.follow_plan(plan, water_level(screen))
+      book.follow_plan(screen, plan)
       next = respond(edit game, "go").page
       for line in next.lines {
         if line.strip_prefix("  - ") is some(news) { book.follow_news(news, screen, plan) }

@@ -120,10 +120,12 @@ pub fn plan(edit page: Page, now: Season) {
   fish = now.fish_after_supper()
   page.entry(
     "  ",
-    if fish < 0 {
-      "That's {-fish} fish short! The pod would spend all of next week fishing."
-    } else {
+    if fish >= 0 {
       "That leaves {min(fish, season.full_larder)} fish."
+    } else if now.river.stage == :draining {
+      "That's {-fish} fish short, but in the last week it costs nothing."
+    } else {
+      "That's {-fish} fish short! The pod would spend all of next week fishing."
     },
   )
 }

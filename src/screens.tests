@@ -138,6 +138,18 @@ test "an old triumph at the waterline is pointed out" {
   expect page.lines.last() == "Loose:   Fetch the kettle now, before the river climbs past."
 }
 
+test "a pod that's too hungry to fetch isn't told to" {
+  var now = second_season_at(3)
+  for _ in 0..2 {
+    raid(edit now, [:umbrella, :helmet, :theodolite, :trousers])
+    _ = now.play_week(unlucky)
+  }
+
+  expect now.is_hungry and now.is_at_waterline(:kettle)
+  expect printed((edit page) => belongings(edit page, now)).last()
+    == "Loose: A rise would sweep the kettle away before anyone could reach."
+}
+
 test "an old triumph that the river would skip is pointed out, and no other" {
   (level, thunder, notices) =
     each((4, Thunder.booming, 1), (4, Thunder.muttering, 0), (3, Thunder.booming, 0))

@@ -132,6 +132,17 @@ fn Notebook.check_week(self, screen: Page) {
   expect after(screen, "Glee: ") == "{@glee} so far, and {@waiting_glee()} waiting in the trees."
 }
 
+// The screen urges the rescue of a loose stash exactly when the game would take that order.
+fn check_advice(screen: Page, game: Game) {
+  for line in entries(screen).filter(line => line.starts_with("Loose: ")) {
+    item =
+      Loot.all.first_where(item => line.contains(" {item.name} ")) else panic("no thing in: {line}")
+    var trial = copy game
+    was_taken = not respond(edit trial, "fetch {item.name}").was_refused
+    expect line.starts_with("Loose: Fetch ") == was_taken
+  }
+}
+
 // A dry season ends with a line for each stash and each sulker, and then their sum.
 fn Notebook.check_scores(self, screen: Page) {
   var scores = List<Text>()
@@ -286,6 +297,7 @@ test "all that a whole game prints agrees with a notebook kept from it" (seed: I
     book.begin_flood()
     while water_level(screen) > 0 {
       book.check_week(screen)
+      check_advice(screen, game)
       book.give_orders(edit game, edit rng)
       plan = respond(edit game, "").page
       book.follow_plan(screen, plan)

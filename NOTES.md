@@ -24,7 +24,7 @@ The game's `help` and `pod` give the rules for glee, fish, ponds and each dolphi
 - Every flood reaches at least 5 m and at most 15 m. Later floods tend to be bigger.
 - The river climbs 1 m a week, or 2 m after booming thunder. So it can skip an old stash's height,
   and then that stash can't be rescued. The week's screen names each old stash that a rise would
-  take, unless the river has no chance of rising.
+  take, unless the river has no chance of rising. It only urges a fetch that the pod can make.
 - Once the river turns it never climbs again. It falls 1 m, then 2 m, and then the forest is dry.
 - Channels never close while the water is climbing, and reopen with the next flood. The fig needs none.
 - Each raid, even a failed one, takes 1 off the odds of the next week's pinches.

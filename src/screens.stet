@@ -102,7 +102,7 @@ fn belongings(edit page: Page, now: Season) {
 
   for item in Loot.all {
     if not now.would_float(item) { continue }
-    if now.is_at_waterline(item) {
+    if Dolphin.all.any(dolphin => now.refusal(dolphin, :fetch(item)) is none) {
       page.entry("Loose:   ", "Fetch the {item.name} now, before the river climbs past.")
     } else {
       page.entry("Loose:   ", "A rise would sweep the {item.name} away before anyone could reach.")

@@ -103,6 +103,21 @@ test "leaving ends a flood, and the seventh ends the game" {
   }
 }
 
+test "in the last flood, what has floated off isn't promised back" {
+  var game = Game.new(3)
+  for _ in 1..6 {
+    for line in ["leave", "go"] { _ = respond(edit game, line) }
+  }
+
+  for line in ["pinch boots, go", "wedge boots fig, leave", "go", "go", "go", "go"] {
+    expect not respond(edit game, line).was_refused
+  }
+
+  expect game.flood == 7
+  expect entries(respond(edit game, "ledger").page)[3]
+    == "boots* adrift, and can't be pinched again this year"
+}
+
 // A line that's likely to be accepted, so that a game gets somewhere.
 fn likely_line(game: Game, edit rng: random.Rng) -> Text {
   book = game.season.ledger

@@ -148,6 +148,16 @@ test "a whole game fits the terminal, and ends with the expedition going home" {
   expect game.is_over() and game.glee > 0
 }
 
+test "nothing that's printed in the last flood looks forward to another" (seed: Int) {
+  var game = Game.new(seed), rng = random.stream(seed, 1)
+  while not game.is_over() {
+    reply = respond(edit game, likely_line(game, edit rng))
+    if game.flood < loot.floods { continue }
+    words = entries(reply.page).join(" ")
+    expect not ["next flood", "next year"].any(promise => words.contains(promise))
+  }
+}
+
 test "no channel is said to close without a warning printed that week" (seed: Int, leaves: Bool) {
   var game = Game.new(seed), lines = copy opening(game, seed).lines
   while not game.is_dry() {

@@ -84,7 +84,7 @@ table sulk(dolphin: Dolphin) -> Str {
 pub fn refusal(reason: Refusal) -> Text {
   match reason {
     :too_hungry => "The pod is too hungry to do anything but fish this week."
-    :in_a_pond(dolphin) => "{dolphin.title} is in a pond until the next flood."
+    :in_a_pond(dolphin) => "{dolphin.title} is in a pond for the rest of the year."
     :channel_is_closed(tree, channel) =>
       "Nobody can reach the {tree.name}, since {channel.title} has closed."
     :not_in_camp(item) => "The camp has no {item.name} to pinch. Try 'ledger'."
@@ -124,7 +124,7 @@ expect event(:pinched(:pipa, :kettle), 4)
   == "Pipa pinches the kettle in the middle of an inventory."
 
 expect event(:closed(:needle), 0) == "The Needle closes."
-expect refusal(:in_a_pond(:tuca)) == "Tuca is in a pond until the next flood."
+expect refusal(:in_a_pond(:tuca)) == "Tuca is in a pond for the rest of the year."
 
 expect refusal(:channel_is_closed(:kapok, :needle))
   == "Nobody can reach the kapok, since the Needle has closed."

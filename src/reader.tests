@@ -69,7 +69,7 @@ fn Notebook.check_ledger(self, listing: Page) {
       :wedged(stash) =>
         "{stash.height} m up the {stash.tree.name}, for {stash_glee(item, stash)} glee"
       :hoard => "in the hoard, under a sunken log"
-      :adrift => "adrift, and will be back in camp for the next flood"
+      :adrift => "adrift, and can't be pinched again this year"
       :camp | :england => "with the expedition"
     }
   })

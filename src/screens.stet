@@ -193,7 +193,7 @@ pub fn accounts(edit page: Page, now: Season) {
       :hoard => "in the hoard, under a sunken log"
       :wedged(stash) =>
         "{stash.height} m up the {stash.tree.name}, for {glee.of_stash(item, stash)} glee"
-      :adrift => "adrift, and will be back in camp for the next flood"
+      :adrift => "adrift, and can't be pinched again this year"
     }
 
     page.entry("  {starred(item).pad_end(15)}", whereabouts)

@@ -176,7 +176,7 @@ test "the accounts still list a thing that's adrift" {
   var now = second_season_at(5)
   _ = now.play_week(lucky)
   expect printed((edit page) => accounts(edit page, now))[0]
-    == "kettle*** adrift, and will be back in camp for the next flood"
+    == "kettle*** adrift, and can't be pinched again this year"
 }
 
 test "the accounts list each shipped object once" {

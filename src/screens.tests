@@ -145,7 +145,7 @@ test "a pod that's too hungry to fetch isn't told to" {
     _ = now.play_week(unlucky)
   }
 
-  expect now.is_hungry and now.is_at_waterline(:kettle)
+  expect now.is_hungry and now.river.level == 5
   expect printed((edit page) => belongings(edit page, now)).last()
     == "Loose: A rise would sweep the kettle away before anyone could reach."
 }

@@ -166,7 +166,7 @@ pub fn Season.refusal(self, dolphin: Dolphin, task: Task) -> Refusal? {
   none
 }
 
-pub fn Season.is_at_waterline(self, item: Loot) -> Bool {
+fn Season.is_at_waterline(self, item: Loot) -> Bool {
   @ledger.place(item) is :wedged(stash) and stash.height == @river.level
 }
 

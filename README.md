@@ -32,7 +32,8 @@ These are about the game's state. The proofs stop short of the words on the scre
   the hoard and the stashes stay where they are, and what was adrift goes back to the camp.
 - An order is accepted exactly when its dolphin isn't in a pond, the pod isn't hungry (fishing is
   always fine), the thing is in the right place, the fork is free, the channel is open, and no other
-  dolphin has that thing or fork. An accepted order is carried out that week, though a pinch may miss.
+  dolphin has that thing or fork. It replaces that dolphin's earlier order, and nobody else's. Each
+  dolphin's last order is carried out that week, though a pinch may miss.
 - Odds of "n in 10" come true on exactly n faces of a ten-sided die: for the river's rise, a channel's
   closing, a stranding and a pinch. Each week is played on a new draw of dice, with one for each raider.
 - Busier ants always mean better odds of a rise, and louder thunder never means worse. Every flood

@@ -53,6 +53,12 @@ pub fn Game.assign(edit self, dolphin: Dolphin, task: Task) {
   claim succeeds == ((old @season).refusal(dolphin, task) is none)
   claim if succeeds { @season.task(dolphin) == task }
 
+  // One order never cancels another dolphin's, or puts anyone in or out of a pond.
+  claim every other: Dolphin {
+    (other == dolphin or @season.task(other) == (old @season).task(other))
+      and @season.pond(other) == (old @season).pond(other)
+  }
+
   @season.assign(dolphin, task)
 }
 

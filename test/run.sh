@@ -24,6 +24,12 @@ expect_text 'tries for the kettle'
 expect_text "?[2j'"
 expect_text 'admitting nothing'
 
+# Input that can't be read is reported, and isn't taken for the player quitting.
+code=0
+"$PROGRAM" < . > out 2>&1 || code=$?
+[ "$code" = 1 ] || { echo "expected exit code 1, but got $code"; exit 1; }
+expect_text "can't read your orders"
+
 # The week has to be on the screen before the game waits for orders.
 mkfifo orders
 "$PROGRAM" < orders > out &

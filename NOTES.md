@@ -8,6 +8,17 @@
   lingering is a gamble. A channel with no warning never closes that week.
 - **Should the odds be printed, or left for the player to learn?** They're printed beside the signs,
   so that their honesty can be seen. The height of the crest is never shown ahead of time.
+- **Should only a bigger year float an old triumph?** Here any later flood does, if it rises above the
+  stash. On river 3, a kettle wedged at 5 m in a 9 m year floats off in a 7 m year. The alternative
+  is that a stash holds until a flood beats the crest of the year when it was wedged.
+- **Should there always be a chance to rescue one?** Here a rise of 2 m can skip its height, and it's
+  lost whatever the pod does. The alternative is that it holds until the falling river has passed it.
+- **Does `rosa fish` keep Rosa fishing?** Here it only cancels her order, which leaves her free. So
+  `rosa fish, wedge kettle kapok, go` can send her into a pond, with no plan shown first. The
+  alternative is that an order that names nobody passes over a dolphin who was told to fish.
+- **Must a higher place earn more even in another tree?** Here the deeper trees multiply the glee, so
+  a kettle 5 m up the kapok earns 225, and one 8 m up the fig earns 192. The alternative is that
+  height alone decides, but then nothing would reward the risk of a pond.
 
 ## Rules that must always hold
 1. I can only wedge a thing, or fetch it back, at the height where the water stands this week.
@@ -16,7 +27,7 @@
 4. A channel never closes without a warning that week, and a dolphin is only stranded if I sent it
    through a channel that had one.
 5. A triumph stays up until I fetch it, or a later flood rises above it.
-6. A higher hiding place earns more glee.
+6. In any one tree, a higher hiding place earns more glee.
 7. A line that the game refuses changes nothing, so a typing mistake never costs me a week.
 
 ## Other rules that a player would notice
@@ -39,5 +50,8 @@ The game's `help` and `pod` give the rules for glee, fish, ponds and each dolphi
 - The surveyor revises his theory in each dry season with a new stash, even if it isn't the kettle.
 - An order that names no dolphin goes to whoever already has that thing to see to. Otherwise Pipa is
   first to pinch, Tuca to wedge in safety, and Rosa to fetch or to risk a pond.
+- Things, trees and dolphins can be shortened to any start that fits just one. Commands shorten only
+  to `p`, `w`, `f`, `g`, `l` and `?`. The words `the`, `in`, `into` and `up` are skipped, so the
+  theodolite is `th` or `theo`, and never `the`.
 - `go`, `leave` and `quit` have to be last on their line, so nobody is sent into a week unseen.
 - The end of the input quits. Nothing is saved.

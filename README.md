@@ -41,7 +41,7 @@ These are about the game's state. The proofs stop short of the words on the scre
 - A channel closes only in a week when the river has a warning for it. A dolphin is stranded only if
   it was sent to the tree behind such a channel. A new flood opens the channels and frees the pod.
 - Of the stashes that nobody fetches, a rise takes exactly those that the rules had marked as loose.
-- The same stash earns more glee if it's higher, and a year's sulks never cost earlier years' glee.
+- A stash earns more glee higher up the same tree, and a year's sulks never cost earlier years' glee.
 - A line that's refused leaves the game as it was, and time only passes on a line that's read as
   having `go` or `leave` in it.
 
@@ -50,6 +50,7 @@ These are about the game's state. The proofs stop short of the words on the scre
   odds say. That later floods tend to be bigger.
 - That the screens print those signs, odds, warnings, loose stashes and places. There are examples of
   each, and src/reader.tests plays whole games and holds the screens to a notebook kept from them.
+  It also checks that a rescue they urge is allowed, and that a hunger they threaten comes.
 - That the diary has the right heights and leaves nothing out.
 - How a typed line is read, that a good one is obeyed, and which dolphin takes an unnamed order.
 - How the odds of a pinch or a closing are worked out, the fishing, and the sums of glee.

@@ -51,7 +51,7 @@ The game's `help` and `pod` give the rules for glee, fish, ponds and each dolphi
 - An order that names no dolphin goes to whoever already has that thing to see to. Otherwise Pipa is
   first to pinch, Tuca to wedge in safety, and Rosa to fetch or to risk a pond.
 - Things, trees and dolphins can be shortened to any start that fits just one. Commands shorten only
-  to `p`, `w`, `f`, `g`, `l` and `?`. The words `the`, `in`, `into` and `up` are skipped, so the
-  theodolite is `th` or `theo`, and never `the`.
+  to `p`, `w`, `f`, `g`, `l` and `?`, so Pipa needs at least `pi`. The words `the`, `in`, `into` and
+  `up` are skipped, so the theodolite is `th` or `theo`, and never `the`.
 - `go`, `leave` and `quit` have to be last on their line, so nobody is sent into a week unseen.
 - The end of the input quits. Nothing is saved.

@@ -1,7 +1,14 @@
 import random
 import ./ledger
 import ./loot
-import ./fixtures { entries, season_at, unlucky }
+import ./river { Ants }
+import ./fixtures { entries, season_at, second_season_at, unlucky, water_showing }
+
+// What each of these lines prints, on a new game.
+fn replies(seed: Int, lines: [Text]) -> List<List<Text>> {
+  var game = Game.new(seed)
+  lines.map(line => entries(respond(edit game, line).page))
+}
 
 test "orders go to the best free dolphins, until none is left" {
   var game = Game.new(1)
@@ -21,6 +28,67 @@ test "Tuca wedges when it's safe, and Rosa when it isn't" {
   expect volunteer(now, :wedge(:kettle, :fig)) == :rosa
   _ = now.play_week(unlucky)
   expect volunteer(now, :wedge(:boots, :rubber)) == :pipa
+}
+
+test "an unnamed order goes to the first free dolphin in its list, whoever else is busy" {
+  // At 5 m under muttering thunder, stampeding ants bring no warning, marching ones bring 1 in 10
+  // for the Needle, and descending ones bring a warning for both channels.
+  ants = each(Ants.stampeding, Ants.marching, Ants.descending)
+  thieves: List<Dolphin> = [:pipa, :rosa, :tuca, :bolha]
+  safe: List<Dolphin> = [:tuca, :rosa, :pipa, :bolha]
+  wary: List<Dolphin> = [:rosa, :pipa, :tuca, :bolha]
+  (task, asked) = each(
+    (Task.pinch(:marmalade), thieves),
+    (Task.wedge(:boots, :fig), safe),
+    (Task.wedge(:boots, :rubber), if ants == :descending { wary } else { safe }),
+    (Task.wedge(:boots, :kapok), if ants == :stampeding { safe } else { wary }),
+    (Task.fetch(:kettle), wary),
+  )
+
+  errands: [loot.Loot; 4] = [:umbrella, :helmet, :theodolite, :trousers]
+  for busy in 0..16 {
+    var now = Season.new(water_showing(5, ants, :muttering), second_season_at(1).ledger)
+    for at, dolphin in Dolphin.all {
+      if ((busy >> at) & 1) == 1 { now.assign(dolphin, :pinch(errands[at])) }
+    }
+
+    match asked.first_where(dolphin => ((busy >> Int(dolphin)) & 1) == 0) {
+      some(first) => expect volunteer(now, task) == first
+      none => expect volunteer(now, task) fails :nobody_is_free
+    }
+  }
+}
+
+test "a warning of 1 in 10 is enough to send Rosa in place of Tuca" {
+  expect replies(1, ["pinch kettle, go", "go", "go", "wedge kettle kapok"])[3] == [
+    "Bolha fishes, for 3",
+    "Pipa fishes, for 2",
+    "Tuca fishes, for 2",
+    "Rosa wedges the kettle in the kapok, for 225 glee - 1 in 10 of a pond, costing 10%",
+    "That leaves 10 fish.",
+  ]
+}
+
+test "Rosa is asked first for a fetch" {
+  plan = replies(1, ["pinch kettle, go", "go", "wedge kettle rubber, go", "go", "fetch kettle"])[4]
+  expect plan == [
+    "Bolha fishes, for 3",
+    "Pipa fishes, for 2",
+    "Tuca fishes, for 2",
+    "Rosa fetches the kettle - 4 in 10 of a pond, costing 10%",
+    "That leaves 10 fish.",
+  ]
+}
+
+test "Bolha keeps fishing while another dolphin is free to wedge" {
+  wedges = "wedge kettle fig, wedge helmet rubber, wedge boots kapok"
+  expect replies(3, ["p ket, p um, p hel, p boots, go", wedges])[1] == [
+    "Bolha fishes, for 3",
+    "Pipa wedges the boots in the kapok, for 12 glee",
+    "Tuca wedges the kettle in the fig, for 16 glee",
+    "Rosa wedges the helmet in the rubber, for 16 glee",
+    "That's 1 fish short! The pod would spend all of next week fishing.",
+  ]
 }
 
 test "a slip anywhere in a line cancels all of it" {

@@ -1,24 +1,9 @@
 # Notes
 
 ## Open questions about the spec
-- **Does a thing wedged this year float loose when this year's water covers it?** The spec only says
-  that a bigger year floats *old* triumphs. Here a fresh wedge holds under water, and it loosens
-  over the dry season.
-- **Is a warning a promise that the channel will close?** Here it isn't. It gives odds, so that
-  lingering is a gamble. A channel with no warning never closes that week.
-- **Should the odds be printed, or left for the player to learn?** They're printed beside the signs,
-  so that their honesty can be seen. The height of the crest is never shown ahead of time.
-- **Should only a bigger year float an old triumph?** Here any later flood does, if it rises above the
-  stash. On river 3, a kettle wedged at 5 m in a 9 m year floats off in a 7 m year. The alternative
-  is that a stash holds until a flood beats the crest of the year when it was wedged.
-- **Should there always be a chance to rescue one?** Here a rise of 2 m can skip its height, and it's
-  lost whatever the pod does. The alternative is that it holds until the falling river has passed it.
 - **Does `rosa fish` keep Rosa fishing?** Here it only cancels her order, which leaves her free. So
   `rosa fish, wedge kettle kapok, go` can send her into a pond, with no plan shown first. The
   alternative is that an order that names nobody passes over a dolphin who was told to fish.
-- **Must a higher place earn more even in another tree?** Here the deeper trees multiply the glee, so
-  a kettle 5 m up the kapok earns 225, and one 8 m up the fig earns 192. The alternative is that
-  height alone decides, but then nothing would reward the risk of a pond.
 
 ## Rules that must always hold
 1. I can only wedge a thing, or fetch it back, at the height where the water stands this week.
@@ -33,9 +18,16 @@
 ## Other rules that a player would notice
 The game's `help` and `pod` give the rules for glee, fish, ponds and each dolphin. Besides those:
 - Every flood reaches at least 5 m and at most 15 m. Later floods tend to be bigger.
+- The odds are printed beside the signs. The height of the crest is never shown ahead of time.
+- A warning gives odds, and is no promise that the channel will close.
+- A fresh wedge holds under water, and loosens over the dry season.
+- Any later flood that rises above an old stash floats it, whatever the crest of the year when it
+  was wedged.
 - The river climbs 1 m a week, or 2 m after booming thunder. So it can skip an old stash's height,
-  and then that stash can't be rescued. The week's screen names each old stash that a rise would
+  and then that stash can't be fetched. The week's screen names each old stash that a rise would
   take, unless the river has no chance of rising. It only urges a fetch that the pod can make.
+- Heights are compared within one tree, and the deeper trees multiply the glee. So a kettle 5 m up
+  the kapok earns more than one 8 m up the fig.
 - Once the river turns it never climbs again. It falls 1 m, then 2 m, and then the forest is dry.
 - Channels never close while the water is climbing, and reopen with the next flood. The fig needs none.
 - Each raid, even a failed one, takes 1 off the odds of the next week's pinches.

@@ -1,6 +1,7 @@
 // The welcome, the help and the pod's introductions.
 import ./page { Page }
 import ./pod { Dolphin }
+import ./river { Thunder }
 import ./season
 
 pub fn welcome(edit page: Page, seed: Int) {
@@ -66,7 +67,8 @@ pub fn help(edit page: Page) {
     "Floods:  ",
     """
       A fresh wedge, |=hat, holds even under water. An old one, |-(hat), floats back to the camp if
-      the river climbs above it, so fetch it as the water arrives and put it higher.
+      the river climbs above it, so fetch it as the water arrives and put it higher. After booming
+      thunder a rise is {Thunder.booming.lift} m, and can skip a stash, which then can't be fetched.
       """,
   )
   page.entry(

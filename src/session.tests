@@ -135,6 +135,14 @@ test "'pod' gives each dolphin's talent and sulk, and the rules bear the talents
   expect Dolphin.all.map(dolphin => game.season.chance_to_pinch(dolphin, :kettle)) == [7, 9, 7, 7]
 }
 
+test "'help' warns that a rise of 2 m can skip a stash" {
+  expect replies(1, ["help"])[0]
+    .join(" ")
+    .contains(
+      "After booming thunder a rise is 2 m, and can skip a stash, which then can't be fetched."
+    )
+}
+
 test "'leave' plays the same weeks as 'go', with each one's water, warnings and news" (seed: Int) {
   var patient = Game.new(seed), hasty = Game.new(seed), expected = List<Text>()
   var screen = respond(edit patient, "pinch kettle, go").page

@@ -91,6 +91,12 @@ test "Bolha keeps fishing while another dolphin is free to wedge" {
   ]
 }
 
+test "a dolphin told to fish isn't sent to a pond by an order that names nobody" {
+  news = replies(1, ["pinch kettle, go", "go", "go", "rosa fish, wedge kettle kapok, go"])[3]
+  expect news[0] == "- Pipa wedges the kettle in the kapok, and was never there."
+  expect news.filter(line => line.starts_with("Sulking: ")) == ["Sulking: Pipa"]
+}
+
 test "a slip anywhere in a line cancels all of it" {
   var game = Game.new(1)
   reply = respond(edit game, each("p kettle, p moon, go", "p kettle, w boots fig, go", "go, go"))

@@ -1,0 +1,112 @@
+// A player who mixes named orders, unnamed ones and 'fish', and keeps a roster of who was told
+// what. It picks a dolphin for each unnamed order by the rules in NOTES.md, and mustn't ask the
+// game who's free.
+import random
+import ./fixtures { entries }
+import ./game { Game }
+import ./ledger { Tree }
+import ./loot { Loot }
+import ./pod { Dolphin, Task }
+import ./season { Season }
+import ./session { respond }
+
+data Order { named: Dolphin?, task: Task }
+data Roster { told: [Task?; pod.size] = [none; pod.size] }
+
+fn Order.words(self) -> Text {
+  "{@named?.name else ""} " + match @task {
+    :fish => "fish"
+    :pinch(item) => "pinch {item.name}"
+    :wedge(item, tree) => "wedge {item.name} {tree.name}"
+    :fetch(item) => "fetch {item.name}"
+  }
+}
+
+// Most of these are allowed, so that the roster fills up.
+fn Order.draw(now: Season, edit rng: random.Rng) -> Order {
+  dolphin = Dolphin.all[rng.below(pod.size)]
+  tree = Tree.all[rng.below(3)]
+  tasks: List<Task> = Loot.all.filter_map(item => match now.ledger.place(item) {
+    :camp => Task.pinch(item)
+    :hoard => Task.wedge(item, tree)
+    :wedged(stash) if stash.height == now.river.level => Task.fetch(item)
+    else => none
+  })
+
+  match rng.choice(tasks) {
+    some(task) if rng.below(4) > 0 => Order {
+      named: if rng.below(3) == 0 { dolphin } else { none },
+      task,
+    }
+    else => Order { named: dolphin, task: :fish }
+  }
+}
+
+fn Roster.choose(self, now: Season, task: Task) -> Dolphin? {
+  for dolphin in Dolphin.all {
+    if @told[Int(dolphin)] is some(held) and held.item() == task.item() { return dolphin }
+  }
+
+  asked: List<Dolphin> = match task {
+    :pinch(_) => [:pipa, :rosa, :tuca, :bolha]
+    :wedge(_, tree) if tree.channel is some(way) and now.river.warning(way) is not none => [
+      :rosa,
+      :pipa,
+      :tuca,
+      :bolha,
+    ]
+    :wedge(_, _) => [:tuca, :rosa, :pipa, :bolha]
+    else => [:rosa, :pipa, :tuca, :bolha]
+  }
+
+  asked.first_where(dolphin => @told[Int(dolphin)] is none and now.pond(dolphin) is none)
+}
+
+// Gives the orders one at a time and by name, and returns the words of the first refusal.
+fn Roster.give_by_name(edit self, edit game: Game, orders: [Order]) -> Text? {
+  for order in orders {
+    dolphin = (order.named else @choose(game.season, order.task)) else {
+      if game.season.is_hungry {
+        return "The pod is too hungry to do anything but fish this week."
+      }
+
+      return "Nobody is free. Name a dolphin to change its order."
+    }
+
+    reply = respond(edit game, Order { ..order, named: dolphin }.words())
+    if reply.was_refused { return reply.page.text() }
+    @told[Int(dolphin)] = order.task
+  }
+
+  none
+}
+
+fn Roster.check(self, game: Game) {
+  for dolphin in Dolphin.all {
+    expect game.season.task(dolphin) == (@told[Int(dolphin)] else :fish)
+  }
+}
+
+test "in whole games, each line does what it would if it named the roster's dolphins" (seed: Int) {
+  var game = Game.new(seed), rng = random.stream(seed, 1), roster = Roster {}
+  while not game.is_over() {
+    if game.is_dry() { _ = respond(edit game, "go") }
+    orders = List.filled_by(rng.below(4), _ => Order.draw(game.season, edit rng))
+    plays_week = rng.below(3) == 0
+    line = orders.map(order => order.words()).join(", ") + if plays_week { ", go" } else { "" }
+
+    var draft = copy roster, twin = copy game
+    refusal = draft.give_by_name(edit twin, orders)
+    reply = respond(edit game, line)
+    expect reply.was_refused == (refusal is not none)
+    if refusal is some(words) {
+      expect reply.page.text().starts_with(words)
+    } else {
+      expect entries(reply.page)
+        == entries(respond(edit twin, if plays_week { "go" } else { "" }).page)
+      roster = if plays_week { Roster {} } else { draft }
+    }
+
+    roster.check(game)
+  }
+}

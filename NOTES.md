@@ -1,9 +1,7 @@
 # Notes
 
 ## Open questions about the spec
-- **Does `rosa fish` keep Rosa fishing?** Here it only cancels her order, which leaves her free. So
-  `rosa fish, wedge kettle kapok, go` can send her into a pond, with no plan shown first. The
-  alternative is that an order that names nobody passes over a dolphin who was told to fish.
+None.
 
 ## Rules that must always hold
 1. I can only wedge a thing, or fetch it back, at the height where the water stands this week.
@@ -14,6 +12,8 @@
 5. A triumph stays up until I fetch it, or a later flood rises above it.
 6. In any one tree, a higher hiding place earns more glee.
 7. A line that the game refuses changes nothing, so a typing mistake never costs me a week.
+8. A dolphin that I told to fish does nothing else that week, unless I give it another order by name.
+9. An order that names nobody is never refused for want of a dolphin while one is free.
 
 ## Other rules that a player would notice
 The game's `help` and `pod` give the rules for glee, fish, ponds and each dolphin. Besides those:
@@ -40,8 +40,15 @@ The game's `help` and `pod` give the rules for glee, fish, ponds and each dolphi
 - A stranded dolphin's wedge or fetch still counts. It feeds itself, and is back for the next flood.
 - Each sulker's share of the glee is rounded down, and an old stash's half is rounded up.
 - The surveyor revises his theory in each dry season with a new stash, even if it isn't the kettle.
-- An order that names no dolphin goes to whoever already has that thing to see to. Otherwise Pipa is
-  first to pinch, Tuca to wedge in safety, and Rosa to fetch or to risk a pond.
+- `rosa fish` is an order like any other. It replaces the one that she has, a later one that names her
+  replaces it, and it lapses when the week is played. She catches the same as she would without it.
+- A dolphin is free if it has no order and isn't in a pond. An order that names no dolphin goes to
+  whoever already has that thing to see to, and otherwise to the first who's free of:
+  - for a pinch: Pipa, Rosa, Tuca, Bolha
+  - for a wedge in the fig, or through a channel with no warning: Tuca, Rosa, Pipa, Bolha
+  - for any other wedge, or a fetch: Rosa, Pipa, Tuca, Bolha
+- If that leaves nobody, the line is refused with "Nobody is free". In a hungry week, the refusal is
+  that the pod is too hungry, whoever is free.
 - Things, trees and dolphins can be shortened to any start that fits just one. Commands shorten only
   to `p`, `w`, `f`, `g`, `l` and `?`, so Pipa needs at least `pi`. The words `the`, `in`, `into` and
   `up` are skipped, so the theodolite is `th` or `theo`, and never `the`.

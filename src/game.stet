@@ -51,11 +51,11 @@ pub fn Game.assign(edit self, dolphin: Dolphin, task: Task) {
   claim identical(self, Game { ..old self, season: @season })
   claim @season.ledger == (old @season).ledger and @season.river == (old @season).river
   claim succeeds == ((old @season).refusal(dolphin, task) is none)
-  claim if succeeds { @season.task(dolphin) == task }
+  claim if succeeds { @season.order(dolphin) == task }
 
   // One order never cancels another dolphin's, or puts anyone in or out of a pond.
   claim every other: Dolphin {
-    (other == dolphin or @season.task(other) == (old @season).task(other))
+    (other == dolphin or @season.order(other) == (old @season).order(other))
       and @season.pond(other) == (old @season).pond(other)
   }
 
@@ -102,7 +102,7 @@ pub fn Game.next_flood(edit self) {
 
   claim @flood == old @flood + 1 and @glee == old @glee
   claim every dolphin: Dolphin {
-    @season.pond(dolphin) is none and @season.task(dolphin) == :fish
+    @season.pond(dolphin) is none and @season.order(dolphin) is none
   }
 
   claim every channel: Channel { @season.river.is_open(channel) }

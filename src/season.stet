@@ -49,13 +49,15 @@ pub type Season {
   pub readonly jumpiness: Size = 0,  // How many dolphins raided the camp last week.
   pub readonly larder: Larder = 4,
   pub readonly is_hungry: Bool = false,
-  tasks: [Task; pod.size] = [:fish; pod.size],
+  orders: [Task?; pod.size] = [none; pod.size],
   ponds: [Channel?; pod.size] = [none; pod.size],
 }
   // Every order that was accepted can be carried out, whichever dolphin goes first.
-  claim every at in 0..pod.size { is_possible(@tasks[at], @ledger, @river.level) }
+  claim every at in 0..pod.size { is_possible(@orders[at] else :fish, @ledger, @river.level) }
   claim every a in 0..pod.size {
-    every b in 0..pod.size { a == b or not clash(@tasks[a], @tasks[b]) }
+    every b in 0..pod.size {
+      a == b or not clash(@orders[a] else :fish, @orders[b] else :fish)
+    }
   }
 
 spec fn is_possible(task: Task, ledger: Ledger, level: Height) -> Bool {
@@ -89,7 +91,11 @@ pub fn Season.new(take water: River, take ledger: Ledger) -> Season {
   Season { river: water, ledger }
 }
 
-pub fn Season.task(self, dolphin: Dolphin) -> Task { @tasks[Int(dolphin)] }
+// What this dolphin was last told to do this week, which may be to fish.
+pub fn Season.order(self, dolphin: Dolphin) -> Task? { @orders[Int(dolphin)] }
+
+// What it will do, since anyone without an order fishes too.
+pub fn Season.task(self, dolphin: Dolphin) -> Task { @order(dolphin) else :fish }
 
 // The channel that closed behind this dolphin, if one did.
 pub fn Season.pond(self, dolphin: Dolphin) -> Channel? { @ponds[Int(dolphin)] }
@@ -192,13 +198,13 @@ spec fn Season.allows(self, dolphin: Dolphin, task: Task) -> Bool {
 
 // Nothing moves until the week is played, so an order can be changed freely.
 pub fn Season.assign(edit self, dolphin: Dolphin, task: Task) {
-  claim identical(self, Season { ..old self, tasks: @tasks })
+  claim identical(self, Season { ..old self, orders: @orders })
   claim succeeds == (old self).allows(dolphin, task)
-  claim if fails { @tasks == old @tasks } else { @task(dolphin) == task }
-  claim every other: Dolphin { other == dolphin or @task(other) == (old self).task(other) }
+  claim if fails { @orders == old @orders } else { @order(dolphin) == task }
+  claim every other: Dolphin { other == dolphin or @order(other) == (old self).order(other) }
 
   if @refusal(dolphin, task) is some(reason) { fail reason }
-  @tasks[Int(dolphin)] = task
+  @orders[Int(dolphin)] = task
 }
 
 // Whatever went into a tree or came out of one did so at this height.
@@ -214,7 +220,7 @@ spec fn drowned(level: Height, before: Place) -> Bool {
 }
 
 spec fn Season.is_left_alone(self, item: Loot) -> Bool {
-  every at in 0..pod.size { @tasks[at].item() != item }
+  every at in 0..pod.size { (@orders[at] else :fish).item() != item }
 }
 
 // The ledger shows this dolphin's order as done, with a pinch settled by this face.
@@ -240,7 +246,7 @@ pub fn Season.play_week(edit self, luck: Luck) -> List<Event> {
 
   // Every order is carried out, each raider rolls its own die, and no order lasts into next week.
   claim every dolphin: Dolphin {
-    (old self).is_done(dolphin, luck.pinches[Int(dolphin)], @ledger) and @task(dolphin) == :fish
+    (old self).is_done(dolphin, luck.pinches[Int(dolphin)], @ledger) and @order(dolphin) is none
   }
 
   claim every item: Loot {
@@ -264,7 +270,7 @@ pub fn Season.play_week(edit self, luck: Luck) -> List<Event> {
   }
 
   // A week of fishing always ends a hunger, so the pod can't be stuck in one.
-  claim if (old @tasks).all(task => task == :fish) { not @is_hungry }
+  claim if Dolphin.all.all(dolphin => (old self).task(dolphin) == :fish) { not @is_hungry }
 
   // A dolphin is stranded at exactly the odds that its order was given, and at no other time.
   claim every dolphin: Dolphin {
@@ -292,8 +298,8 @@ pub fn Season.play_week(edit self, luck: Luck) -> List<Event> {
       }
     }
 
-    invariant every done in 0..at { @tasks[done] == :fish }
-    invariant every waiting in at..pod.size { @tasks[waiting] == start.tasks[waiting] }
+    invariant every done in 0..at { @orders[done] is none }
+    invariant every waiting in at..pod.size { @orders[waiting] == start.orders[waiting] }
     invariant every done: Dolphin {
       if Int(done) < at { start.is_done(done, luck.pinches[Int(done)], @ledger) }
     }
@@ -330,15 +336,15 @@ pub fn Season.play_week(edit self, luck: Luck) -> List<Event> {
   @is_hungry = fish < 0
   if @is_hungry { events.push(:went_hungry) }
 
-  @jumpiness = start.tasks.count(task => task is :pinch(_))
+  @jumpiness = start.orders.count(order => order is some(:pinch(_)))
   @week += 1
   events
 }
 
 fn Season.carry_out(edit self, dolphin: Dolphin, face: Roll) -> Event? {
-  claim identical(self, Season { ..old self, ledger: @ledger, tasks: @tasks })
+  claim identical(self, Season { ..old self, ledger: @ledger, orders: @orders })
   claim every other: Dolphin {
-    @task(other) == if other == dolphin { :fish } else { (old self).task(other) }
+    @order(other) == if other == dolphin { none } else { (old self).order(other) }
   }
 
   claim every item: Loot {
@@ -351,7 +357,7 @@ fn Season.carry_out(edit self, dolphin: Dolphin, face: Roll) -> Event? {
 
   claim (old self).is_done(dolphin, face, @ledger)
 
-  match replace(edit @tasks[Int(dolphin)], :fish) {
+  match @orders[Int(dolphin)].take() else :fish {
     :fish => none
     :pinch(item) if odds.comes_good(@chance_to_pinch(dolphin, item), face) => {
       @ledger.pinch(item)

@@ -99,6 +99,7 @@ fn obey(edit game: Game, orders: [Command]) -> Reply {
 // Who takes an order that names nobody. Bolha is asked last, since he's the best fisher, and Rosa
 // first if there may be a pond at the end of it.
 fn volunteer(now: Season, task: Task) -> Dolphin {
+  if now.is_hungry { fail Refusal.too_hungry }
   if Dolphin.all.first_where(dolphin => now.task(dolphin).item() == task.item()) is some(busy) {
     return busy
   }
@@ -109,7 +110,7 @@ fn volunteer(now: Season, task: Task) -> Dolphin {
     else => [:rosa, :pipa, :tuca, :bolha]
   }
 
-  preferred.first_where(dolphin => now.pond(dolphin) is none and now.task(dolphin) == :fish)
+  preferred.first_where(dolphin => now.pond(dolphin) is none and now.order(dolphin) is none)
     else fail Objection.nobody_is_free
 }
 

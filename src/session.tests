@@ -97,6 +97,17 @@ test "a dolphin told to fish isn't sent to a pond by an order that names nobody"
   expect news.filter(line => line.starts_with("Sulking: ")) == ["Sulking: Pipa"]
 }
 
+test "a pod that's hungry says so, even if all of it was told to fish" {
+  said = replies(3, [
+    "p ket, p um, p hel, p boots, go",
+    "tuca wedge kettle fig, rosa wedge helmet rubber, bolha wedge boots kapok, go",
+    "bolha fish, pipa fish, tuca fish, rosa fish",
+    "pinch umbrella",
+  ])
+
+  expect said[3] == ["The pod is too hungry to do anything but fish this week."]
+}
+
 test "a slip anywhere in a line cancels all of it" {
   var game = Game.new(1)
   reply = respond(edit game, each("p kettle, p moon, go", "p kettle, w boots fig, go", "go, go"))

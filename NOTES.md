@@ -41,7 +41,8 @@ The game's `help` and `pod` give the rules for glee, fish, ponds and each dolphi
 - Each sulker's share of the glee is rounded down, and an old stash's half is rounded up.
 - The surveyor revises his theory in each dry season with a new stash, even if it isn't the kettle.
 - `rosa fish` is an order like any other. It replaces the one that she has, a later one that names her
-  replaces it, and it lapses when the week is played. She catches the same as she would without it.
+  replaces it, and it lapses when the week is played. The plan says "fishes as ordered", and the
+  catch is the same.
 - A dolphin is free if it has no order and isn't in a pond. An order that names no dolphin goes to
   whoever already has that thing to see to, and otherwise to the first who's free of:
   - for a pinch: Pipa, Rosa, Tuca, Bolha

@@ -15,8 +15,10 @@ forest drains, read his diary as he finds his kettle overhead and revises his th
     tmp/main              # a new river
     tmp/main --seed 3     # the same river every time
 
-Type orders, and then `go` to play the week. Anyone without an order fishes. `help` gives the rules.
-On river 3, these lines get you a first diary entry, though a bolder pod would wait for more water:
+Type orders, and then `go` to play the week. Anyone without an order fishes. An order that names no
+dolphin goes to one that's free, and `rosa fish` keeps Rosa out of that for the week. `help` gives
+the rules. On river 3, these lines get you a first diary entry, though a bolder pod would wait for
+more water:
 
     pinch kettle, go
     go

@@ -45,6 +45,7 @@ pub fn help(edit page: Page) {
     "  pinch THING        raid the camp; what you get goes to the hoard",
     "  wedge THING TREE   put it in the fig, rubber or kapok, at the waterline",
     "  fetch THING        take it back out, if it's at the waterline",
+    "  DOLPHIN fish       cancel its order, and keep it fishing this week",
     "  go                 play the week; anyone without an order fishes",
     "  leave              play the week, and then fish until the forest is dry",
     "  look, ledger, pod  see the forest, where everything is, or who's who",
@@ -52,8 +53,9 @@ pub fn help(edit page: Page) {
   ])
   page.gap()
   page.say("""
-    The best free dolphin takes each order, unless you name one: 'rosa wedge kettle kapok', or
-    'tuca fish' to cancel. Join orders with commas, and shorten them if you like: 'p um, w ket k, g'.
+    The best free dolphin takes each order, unless you name one: 'rosa wedge kettle kapok'. After
+    'tuca fish', Tuca isn't free that week, and only takes an order that names him. Join orders with
+    commas, and shorten them if you like: 'p um, w ket k, g'.
     """)
   page.gap()
   page.entry(

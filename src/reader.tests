@@ -17,6 +17,7 @@ data Notebook {
   crest: Int = 0,
   shut: List<Text> = [],
   sulkers: List<Dolphin> = [],
+  fishers: List<Dolphin> = [],  // Who was told to fish this week, before any other order.
   raids: Int = 0,
   fish: Int = 4,  // It's negative after a week that was short of supper.
   glee: Int = 0,
@@ -170,7 +171,10 @@ fn Notebook.check_scores(self, screen: Page) {
 }
 
 // Tries a few orders for each dolphin. Many are refused, and those that aren't go into the plan.
-fn Notebook.give_orders(self, edit game: Game, edit rng: random.Rng) {
+// Some dolphins are told to fish first, which stands if nothing else is accepted.
+fn Notebook.give_orders(edit self, edit game: Game, edit rng: random.Rng) {
+  @fishers = Dolphin.all.filter(_ => rng.below(2) == 0)
+  for dolphin in @fishers { _ = respond(edit game, "{dolphin.name} fish") }
   for dolphin in Dolphin.all {
     for _ in 0..3 {
       item = rng.choice(Loot.all.filter(item => item.arrives <= @flood)) else panic("no loot")
@@ -196,7 +200,7 @@ fn Notebook.follow_plan(edit self, screen: Page, plan: Page) {
     fish -= 1
     if doing.starts_with("fishes") {
       caught = (if level < 7 { 2 } else { 1 }) + dolphin.extra_fish
-      expect doing == "fishes, for {caught}"
+      expect doing == "fishes{if @fishers.has(dolphin) { " as ordered" } else { "" }}, for {caught}"
       fish += caught
     } else {
       expect @fish >= 0

@@ -82,8 +82,12 @@ fn Roster.give_by_name(edit self, edit game: Game, orders: [Order]) -> Text? {
 }
 
 fn Roster.check(self, game: Game) {
+  var trial = copy game
+  plan = entries(respond(edit trial, "").page)
   for dolphin in Dolphin.all {
     expect game.season.task(dolphin) == (@told[Int(dolphin)] else :fish)
+    expect plan.any(line => line.starts_with("{dolphin.title} fishes as ordered, for "))
+      == (@told[Int(dolphin)] == :fish)
   }
 }
 

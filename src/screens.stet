@@ -138,7 +138,10 @@ fn task(now: Season, dolphin: Dolphin) -> Text {
   }
 
   match order {
-    :fish => "fishes, for {now.usual_catch() + dolphin.extra_fish}"
+    :fish => {
+      why = if now.order(dolphin) is none { "" } else { " as ordered" }
+      "fishes{why}, for {now.usual_catch() + dolphin.extra_fish}"
+    }
     :pinch(item) => "tries for the {item.name}, at {now.chance_to_pinch(dolphin, item)} in 10"
     :wedge(item, tree) => {
       stash = ledger.Stash { tree, height: now.river.level, has_flourish: dolphin.has_flourish }

@@ -97,6 +97,67 @@ test "a dolphin told to fish isn't sent to a pond by an order that names nobody"
   expect news.filter(line => line.starts_with("Sulking: ")) == ["Sulking: Pipa"]
 }
 
+test "an order to fish holds for later lines, and lapses when the week is played" {
+  said = replies(3, ["pipa fish", "pinch kettle", "go", "pinch umbrella"])
+  expect said[0] == [
+    "Bolha fishes, for 3",
+    "Pipa fishes as ordered, for 2",
+    "Tuca fishes, for 2",
+    "Rosa fishes, for 2",
+    "That leaves 9 fish.",
+  ]
+
+  expect said[1] == [
+    "Bolha fishes, for 3",
+    "Pipa fishes as ordered, for 2",
+    "Tuca fishes, for 2",
+    "Rosa tries for the kettle, at 7 in 10",
+    "That leaves 7 fish.",
+  ]
+
+  expect said[3] == [
+    "Bolha fishes, for 3",
+    "Pipa tries for the umbrella, at 8 in 10",
+    "Tuca fishes, for 2",
+    "Rosa fishes, for 2",
+    "That leaves 10 fish.",
+  ]
+}
+
+test "an order by name replaces 'fish', and 'fish' frees the thing for another dolphin" {
+  said = replies(3, ["pipa fish, pipa pinch kettle", "pinch umbrella", "pipa fish, pinch kettle"])
+  expect said[0][1] == "Pipa tries for the kettle, at 9 in 10"
+  expect said[2] == [
+    "Bolha fishes, for 3",
+    "Pipa fishes as ordered, for 2",
+    "Tuca tries for the kettle, at 7 in 10",
+    "Rosa tries for the umbrella, at 7 in 10",
+    "That leaves 5 fish.",
+  ]
+}
+
+test "a refused line neither sets nor lifts an order to fish" {
+  said = replies(3, [
+    "pipa fish, pinch wig",
+    "pinch kettle",
+    "bolha fish, tuca fish, rosa fish",
+    "rosa pinch boots, pinch moon",
+    "pinch boots",
+  ])
+
+  expect said[0].last() == "Nothing on that line was done."
+  expect said[2] == [
+    "Bolha fishes as ordered, for 3",
+    "Pipa tries for the kettle, at 9 in 10",
+    "Tuca fishes as ordered, for 2",
+    "Rosa fishes as ordered, for 2",
+    "That leaves 7 fish.",
+  ]
+
+  expect said[3].last() == "Nothing on that line was done."
+  expect said[4] == ["Nobody is free. Name a dolphin to change its order."]
+}
+
 test "a pod that's hungry says so, even if all of it was told to fish" {
   said = replies(3, [
     "p ket, p um, p hel, p boots, go",
@@ -105,6 +166,7 @@ test "a pod that's hungry says so, even if all of it was told to fish" {
     "pinch umbrella",
   ])
 
+  expect said[2].count(line => line.contains(" fishes as ordered, ")) == 4
   expect said[3] == ["The pod is too hungry to do anything but fish this week."]
 }
 
@@ -150,6 +212,12 @@ test "'pod' gives each dolphin's talent and sulk, and the rules bear the talents
   ]
 
   expect Dolphin.all.map(dolphin => game.season.chance_to_pinch(dolphin, :kettle)) == [7, 9, 7, 7]
+}
+
+test "'help' says what 'fish' does" {
+  words = replies(1, ["help"])[0].join(" ")
+  expect words.contains("DOLPHIN fish cancel its order, and keep it fishing this week")
+  expect words.contains("Tuca isn't free that week, and only takes an order that names him.")
 }
 
 test "'help' warns that a rise of 2 m can skip a stash" {

@@ -35,7 +35,12 @@ These are about the game's state. The proofs stop short of the words on the scre
 - An order is accepted exactly when its dolphin isn't in a pond, the pod isn't hungry (fishing is
   always fine), the thing is in the right place, the fork is free, the channel is open, and no other
   dolphin has that thing or fork. It replaces that dolphin's earlier order, and nobody else's. Each
-  dolphin's last order is carried out that week, though a pinch may miss.
+  dolphin's last order is carried out that week, though a pinch may miss, and none lasts longer.
+- When a line's orders are obeyed, a dolphin that was told to fish, on that line or earlier in the
+  week, stays fishing until an order names it or the week has been played.
+- The dolphin that's chosen for an unnamed order is free, or already has that thing to see to.
+  Choosing one fails only if the pod is hungry or nobody is free, and in a hungry week always for
+  hunger.
 - Odds of "n in 10" come true on exactly n faces of a ten-sided die: for the river's rise, a channel's
   closing, a stranding and a pinch. Each week is played on a new draw of dice, with one for each raider.
 - Busier ants always mean better odds of a rise, and louder thunder never means worse. Every flood
@@ -54,7 +59,8 @@ These are about the game's state. The proofs stop short of the words on the scre
   each, and src/reader.tests plays whole games and holds the screens to a notebook kept from them.
   It also checks that a rescue they urge is allowed, and that a hunger they threaten comes.
 - That the diary has the right heights and leaves nothing out.
-- How a typed line is read, that a good one is obeyed, and which dolphin takes an unnamed order.
+- How a typed line is read, that a good one is obeyed, and who's asked first for an unnamed order.
+  src/roster.tests plays whole games and holds each line to its own roster of who was told what.
 - How the odds of a pinch or a closing are worked out, the fishing, and the sums of glee.
 - That a game ends after seven floods, fits 78 columns and doesn't crash. Its arithmetic and
   indexes are also checked at run time, as is that no week is played in a dry forest.

@@ -33,6 +33,13 @@ spec fn is_same_week(before: Game, after: Game) -> Bool {
     and after.season.ledger == before.season.ledger
 }
 
+// After these commands, the last order that this dolphin was given by name this week is to fish.
+spec fn is_told_to_fish(dolphin: Dolphin, before: Game, orders: [Command]) -> Bool {
+  last = orders.last() else return before.season.order(dolphin) == :fish
+  if last is :order(some(named), task) and named == dolphin { return task == :fish }
+  is_told_to_fish(dolphin, before, orders[..orders.size - 1])
+}
+
 pub fn respond(edit game: Game, line: Str) -> Reply {
   claim if result.was_refused { identical(game, old game) }
 
@@ -60,10 +67,30 @@ pub fn respond(edit game: Game, line: Str) -> Reply {
 }
 
 fn obey(edit game: Game, orders: [Command]) -> Reply {
+  proved require every at in 0..orders.size - 1 { not orders[at].ends_the_line() }
   claim is_same_week(old game, game) or orders.any(command => command is :go | :leave)
 
+  // A dolphin that was told to fish is still fishing on the next line, or when the week is played.
+  claim if succeeds and not orders.any(command => command is :go | :leave) {
+    every dolphin: Dolphin {
+      if is_told_to_fish(dolphin, old game, orders) { game.season.order(dolphin) == :fish }
+    }
+  }
+
+  claim before Game.play_week(playing) {
+    every dolphin: Dolphin {
+      if is_told_to_fish(dolphin, old game, orders) { playing.season.task(dolphin) == :fish }
+    }
+  }
+
   var page = Page.new()
-  for command in orders {
+  for at, command in orders {
+    invariant if not orders[..at].any(done => done is :go | :leave) {
+      every dolphin: Dolphin {
+        if is_told_to_fish(dolphin, old game, orders[..at]) { game.season.order(dolphin) == :fish }
+      }
+    }
+
     match command {
       :order(named, task) => {
         if game.is_dry() { fail Objection.forest_is_dry }
@@ -99,6 +126,19 @@ fn obey(edit game: Game, orders: [Command]) -> Reply {
 // Who takes an order that names nobody. Bolha is asked last, since he's the best fisher, and Rosa
 // first if there may be a pond at the end of it.
 fn volunteer(now: Season, task: Task) -> Dolphin {
+  // It only takes a dolphin off an order that's about the same thing, and never out of a pond.
+  claim if succeeds and task != :fish {
+    (now.order(result) is none and now.pond(result) is none)
+      or now.task(result).item() == task.item()
+  }
+
+  claim (fails Refusal) == now.is_hungry
+  claim if fails Objection(_) {
+    every dolphin: Dolphin {
+      now.order(dolphin) is not none or now.pond(dolphin) is not none
+    }
+  }
+
   if now.is_hungry { fail Refusal.too_hungry }
   if Dolphin.all.first_where(dolphin => now.task(dolphin).item() == task.item()) is some(busy) {
     return busy
@@ -121,7 +161,11 @@ fn play_week(edit page: Page, edit game: Game) {
 
 // The skipped weeks aren't drawn, but their channels still give warning.
 fn wait_for_dry_season(edit page: Page, edit game: Game) {
+  proved require every dolphin: Dolphin { game.season.order(dolphin) is none }
+
   while not game.is_dry() {
+    invariant every dolphin: Dolphin { game.season.order(dolphin) is none }
+
     page.say(
       "Week {game.season.week}: the pod fishes, with the water at {game.season.river.level} m."
     )

@@ -69,6 +69,7 @@ pub fn respond(edit game: Game, line: Str) -> Reply {
 fn obey(edit game: Game, orders: [Command]) -> Reply {
   proved require every at in 0..orders.size - 1 { not orders[at].ends_the_line() }
   claim is_same_week(old game, game) or orders.any(command => command is :go | :leave)
+  claim if succeeds { not result.was_refused }
 
   // A dolphin that was told to fish is still fishing on the next line, or when the week is played.
   claim if succeeds and not orders.any(command => command is :go | :leave) {

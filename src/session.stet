@@ -127,13 +127,14 @@ fn obey(edit game: Game, orders: [Command]) -> Reply {
 // Who takes an order that names nobody. Bolha is asked last, since he's the best fisher, and Rosa
 // first if there may be a pond at the end of it.
 fn volunteer(now: Season, task: Task) -> Dolphin {
-  // It only takes a dolphin off an order that's about the same thing, and never out of a pond.
+  // Whoever it picks is free, or already has that thing to see to, and so wasn't told to fish.
   claim if succeeds and task != :fish {
     (now.order(result) is none and now.pond(result) is none)
       or now.task(result).item() == task.item()
   }
 
-  claim (fails Refusal) == now.is_hungry
+  claim (fails Refusal(:too_hungry)) == now.is_hungry
+  claim if fails Refusal(_) { now.is_hungry }
   claim if fails Objection(_) {
     every dolphin: Dolphin {
       now.order(dolphin) is not none or now.pond(dolphin) is not none

@@ -10,13 +10,20 @@ None.
 4. A channel never closes without a warning that week, and a dolphin is only stranded if I sent it
    through a channel that had one.
 5. A triumph stays up until I fetch it, or a later flood rises above it.
-6. In any one tree, a higher hiding place earns more glee.
+6. In any one tree, a higher hiding place earns a stash more glee of its own. The prize for proving
+   him right is separate, and low wedges may win it.
 7. A line that the game refuses changes nothing, so a typing mistake never costs me a week.
 8. A dolphin that I told to fish does nothing else that week, unless I give it another order by name.
 9. An order that names nobody is never refused for want of a dolphin while one is free.
+10. The prize is paid exactly when a flood's fresh wedges show what he predicted before that flood,
+    and no prediction pays twice.
+11. What the week's screen and the plan say about the prediction is true. If the plan says that my
+    orders would prove him right, it's true once that week is played, whatever the dice do.
+12. A year's sulks never cost earlier years' glee.
 
 ## Other rules that a player would notice
-The game's `help` and `pod` give the rules for glee, fish, ponds and each dolphin. Besides those:
+The game's `help` and `pod` give the rules for glee, predictions, fish, ponds and each dolphin.
+Besides those:
 - Every flood reaches at least 5 m and at most 15 m. Later floods tend to be bigger.
 - The odds are printed beside the signs. The height of the crest is never shown ahead of time.
 - A warning gives odds, and is no promise that the channel will close.
@@ -40,6 +47,21 @@ The game's `help` and `pod` give the rules for glee, fish, ponds and each dolphi
 - A stranded dolphin's wedge or fetch still counts. It feeds itself, and is back for the next flood.
 - Each sulker's share of the glee is rounded down, and an old stash's half is rounded up.
 - The surveyor revises his theory in each dry season with a new stash, even if it isn't the kettle.
+- A flood has the prediction of his latest theory when it began, so there's none before his first
+  theory, and one stands for another flood if he revises nothing. Theories 1 to 6 predict:
+  1. a ringleader: a three-star thing above two lesser ones in one tree (lesser is fewer stars)
+  2. a horizon: three things with equal stars at one height
+  3. a hedge: something at 3 m or lower in every tree
+  4. a flock: five things in one tree
+  5. a survey: things at seven different heights
+  6. a homecoming: ten things in the trees
+- The prize is rounded down, and sulks take their shares of the stashes and the prize together.
+- While the prediction is true, the week's screen gives the prize before sulks, and the glee that's
+  "waiting in the trees" includes it. The plan says when the week's orders, taken together, would
+  prove him right or spoil his prediction.
+- The diary gives his verdict after a flood with a prediction. Once he has a theory, each diary but
+  the seventh ends with next year's prediction.
+- The ranks take 0, 1, 5,000, 10,000 and, for Law of Nature, 18,000 glee.
 - `rosa fish` is an order like any other. It replaces the one that she has, a later one that names her
   replaces it, and it lapses when the week is played. The plan says "fishes as ordered", and the
   catch is the same.

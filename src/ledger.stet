@@ -1,5 +1,6 @@
 // Where everything is. Each object has one entry, so it can't be lost or be in two places, and the
 // methods here are the only ways to move it.
+import arrays
 import ./loot { Flood, Loot }
 import ./river { Channel, Height, River }
 
@@ -35,6 +36,17 @@ pub fn Ledger.items_at(self, place: Place) -> List<Loot> {
 
 pub fn Ledger.stashes(self) -> List<(Loot, Stash)> {
   Loot.all.filter_map(item => if @place(item) is :wedged(stash) { (item, stash) } else { none })
+}
+
+// For each thing, the stash that it has been put in during this flood, if it's still there.
+pub type Wedges = [Stash?; loot.count]
+
+pub fn Ledger.fresh_wedges(self) -> Wedges {
+  arrays.map(@places, place => if place is :wedged(stash) and not stash.is_old {
+    stash
+  } else {
+    none
+  })
 }
 
 pub spec fn Ledger.is_free(self, tree: Tree, height: Height) -> Bool {

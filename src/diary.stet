@@ -4,9 +4,16 @@ import ./ledger { Place, Stash }
 import ./loot { Flood, Loot }
 import ./page { Page, listed }
 import ./pod { Dolphin }
+import ./prediction { Prediction }
 
 pub fn write(edit page: Page, game: Game) {
-  paragraphs = [opening(game.flood)] + finds(game) + asides(game) + ponds(game) + conclusion(game)
+  paragraphs = [opening(game.flood)]
+    + finds(game)
+    + asides(game)
+    + ponds(game)
+    + verdict(game)
+    + conclusion(game)
+    + forecast(game)
   for paragraph in paragraphs {
     page.gap()
     page.entry("    ", paragraph)
@@ -134,6 +141,17 @@ table sighting(dolphin: Dolphin) -> Str {
   :rosa  => "An elderly dolphin in a pond gave me such a look that I tucked in my shirt."
 }
 
+fn verdict(game: Game) -> List<Text> {
+  predicted = game.season.prediction else return []
+  outcome = if game.season.proves_him_right() {
+    "there it is. Being right has given me a better idea."
+  } else {
+    "there is none. The forest has made an error."
+  }
+
+  ["I predicted a {predicted.name}, and {outcome}"]
+}
+
 fn conclusion(game: Game) -> List<Text> {
   if not game.has_new_stash() {
     return ["Nothing new overhead. I put this down to firm leadership, and revise nothing."]
@@ -189,4 +207,19 @@ fn theory(number: Int) -> Text {
       been staring me in the face. I shall sit at the foot of the kapok tonight, and await my turn.
       """
   }
+}
+
+fn forecast(game: Game) -> List<Text> {
+  if game.is_over() { return [] }
+  predicted = game.latest_prediction() else return []
+  ["PREDICTION: Next year I shall find {wording(predicted)}."]
+}
+
+pub table wording(predicted: Prediction) -> Str {
+  :ringleader => "a ringleader: a three-star thing above two lesser ones in one tree"
+  :horizon    => "a horizon: three things with equal stars at one height"
+  :hedge      => "a hedge: something at 3 m or lower in every tree"
+  :flock      => "a flock: five things in one tree"
+  :survey     => "a survey: things at seven different heights"
+  :homecoming => "a homecoming: ten things in the trees"
 }

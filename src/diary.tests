@@ -108,3 +108,36 @@ test "he gives each new stash its true height and tree, and dwells on only a few
     if flood < loot.floods { game.next_flood() }
   }
 }
+
+test "he predicts once he has a theory, and stands by it until he revises or goes home" {
+  ringleader = "PREDICTION: Next year I shall find a ringleader: a three-star thing above two lesser ones in one tree."
+  var game = Game.new(3)
+  expect not play_flood(edit game, []).lower_ascii().contains("predict")
+
+  game.next_flood()
+  first = play_flood(edit game, [:pinch(:kettle), :wedge(:kettle, :fig)])
+  expect first.ends_with(ringleader) and not first.contains("I predicted")
+
+  for flood in 3..=loot.floods {
+    game.next_flood()
+    entry = play_flood(edit game, [])
+    expect entry.contains(
+      "I predicted a ringleader, and there is none. The forest has made an error.  Nothing new"
+    )
+    expect entry.ends_with(if flood < loot.floods { ringleader } else { "revise nothing." })
+  }
+}
+
+test "his verdict is on what he predicted before the flood, and not on his new theory" {
+  var game = Game.new(3)
+  _ = play_flood(edit game, [:pinch(:boots), :pinch(:umbrella), :pinch(:kettle), :pinch(:helmet)])
+  game.next_flood()
+  _ = play_flood(edit game, [:wedge(:helmet, :fig)])
+  game.next_flood()
+  entry =
+    play_flood(edit game, [:wedge(:boots, :fig), :wedge(:umbrella, :fig), :wedge(:kettle, :fig)])
+  expect entry.contains(
+    "I predicted a ringleader, and there it is. Being right has given me a better idea.  THEORY"
+  )
+  expect entry.ends_with("I shall find a horizon: three things with equal stars at one height.")
+}

@@ -4,6 +4,7 @@ import ./glee { Tally }
 import ./ledger { Ledger, Stash }
 import ./loot { Flood, Loot }
 import ./pod { Dolphin, Task }
+import ./prediction { Prediction }
 import ./river { Channel, Height, River, Weather }
 import ./season { Event, Luck, Season }
 
@@ -21,14 +22,19 @@ pub type Game {
 
 pub fn Game.new(seed: Int) -> Game {
   var rng = random.new(seed)
-  first = begin_season(1, Ledger.new(), edit rng)
+  first = begin_season(1, Ledger.new(), none, edit rng)
   Game { season: first, rng }
 }
 
-fn begin_season(flood: Flood, take ledger: Ledger, edit rng: random.Rng) -> Season {
+fn begin_season(
+  flood: Flood,
+  take ledger: Ledger,
+  predicted: Prediction?,
+  edit rng: random.Rng,
+) -> Season {
   swell = usual_swell[flood - 1] + rng.between(-2, 2)
   ledger.begin_flood(flood)
-  Season.new(River.new(swell, Weather.draw(edit rng)), ledger)
+  Season.new(River.new(swell, Weather.draw(edit rng)), ledger, predicted)
 }
 
 pub fn Game.is_dry(self) -> Bool { @season.river.stage == :dry }
@@ -42,6 +48,10 @@ pub fn Game.tally(self) -> Tally {
 pub fn Game.has_new_stash(self) -> Bool {
   @season.ledger.stashes().any(((_, stash)) => not stash.is_old)
 }
+
+// What his latest theory predicts. In a dry season that's for the next flood, and not the one that
+// has just drained.
+pub fn Game.latest_prediction(self) -> Prediction? { prediction.of_theory(@theories) }
 
 // How high the surveyor last saw this, in a year before this one.
 pub fn Game.last_found(self, item: Loot) -> Height? { @found_at[Int(item)] }
@@ -109,5 +119,5 @@ pub fn Game.next_flood(edit self) {
 
   for (item, stash) in @season.ledger.stashes() { @found_at[Int(item)] = stash.height }
   @flood += 1
-  @season = begin_season(@flood, @season.ledger, edit @rng)
+  @season = begin_season(@flood, @season.ledger, @latest_prediction(), edit @rng)
 }

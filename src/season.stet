@@ -5,6 +5,7 @@ import ./ledger { Ledger, Place, Stash, Tree }
 import ./loot { Loot }
 import ./odds { Roll, Tenths }
 import ./pod { Dolphin, Task }
+import ./prediction { Prediction }
 import ./river { Channel, Height, River, Weather }
 
 // Every week uses the same number of rolls, so a seed gives the same river whatever the pod does.
@@ -45,6 +46,7 @@ pub type Event =
 pub type Season {
   pub readonly river: River,
   pub readonly ledger: Ledger,
+  pub readonly prediction: Prediction?,  // What the surveyor said that this flood would leave.
   pub readonly week: Int = 1,
   pub readonly jumpiness: Size = 0,  // How many dolphins raided the camp last week.
   pub readonly larder: Larder = 4,
@@ -87,8 +89,17 @@ spec fn is_trip_to(tree: Tree, task: Task, ledger: Ledger) -> Bool {
     or (task is :fetch(item) and ledger.place(item) is :wedged(stash) and stash.tree == tree)
 }
 
-pub fn Season.new(take water: River, take ledger: Ledger) -> Season {
-  Season { river: water, ledger }
+pub fn Season.new(
+  take water: River,
+  take ledger: Ledger,
+  prediction: Prediction? = none,
+) -> Season {
+  Season { river: water, ledger, prediction }
+}
+
+// Whether the prediction would be true if the forest drained now.
+pub fn Season.proves_him_right(self) -> Bool {
+  @prediction is some(predicted) and predicted.is_shown_by(@ledger.fresh_wedges())
 }
 
 // What this dolphin was last told to do this week, which may be to fish.

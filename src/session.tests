@@ -314,7 +314,7 @@ test "nothing that's printed in the last flood looks forward to another" (seed: 
   while not game.is_over() {
     reply = respond(edit game, likely_line(game, edit rng))
     if game.flood < loot.floods { continue }
-    words = entries(reply.page).join(" ")
+    words = entries(reply.page).join(" ").lower_ascii()
     expect not ["next flood", "next year"].any(promise => words.contains(promise))
   }
 }

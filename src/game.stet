@@ -42,7 +42,11 @@ pub fn Game.is_over(self) -> Bool { @is_dry() and @flood == loot.floods }
 
 // What the trees would earn if the forest drained now.
 pub fn Game.tally(self) -> Tally {
-  glee.tally(@season.ledger, dolphin => @season.pond(dolphin) is not none)
+  glee.tally(
+    @season.ledger,
+    @season.proves_him_right(),
+    dolphin => @season.pond(dolphin) is not none,
+  )
 }
 
 pub fn Game.has_new_stash(self) -> Bool {

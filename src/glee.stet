@@ -16,17 +16,20 @@ pub proof fn higher_is_better(item: Loot, low: Stash, high: Stash) {
   claim of_stash(item, high) > of_stash(item, low)
 }
 
-// What this dolphin's sulk costs, out of all that the trees earned. It rounds in the pod's favor.
+// What this dolphin's sulk costs, out of the stashes and the prize. It rounds in the pod's favor.
 pub fn lost_to_sulk(dolphin: Dolphin, gross: Size) -> Size { gross * dolphin.sulk / 100 }
 
-pub data Tally { gross: Size, earned: Int }
+// `gross` is the stashes and the prize together, before sulks.
+pub data Tally { prize: Size, gross: Size, earned: Int }
 
-pub fn tally(ledger: Ledger, is_sulking: fn(Dolphin) -> Bool) -> Tally {
+pub fn tally(ledger: Ledger, is_proved_right: Bool, is_sulking: fn(Dolphin) -> Bool) -> Tally {
   // Even a whole pod in ponds can't eat into the glee of earlier years.
   claim 0 <= result.earned <= result.gross
 
-  gross = ledger.stashes().sum(((item, stash)) => of_stash(item, stash))
+  stashes = ledger.stashes().sum(((item, stash)) => of_stash(item, stash))
+  prize = if is_proved_right { stashes / 2 } else { 0 }
+  gross = stashes + prize
   lost =
     Dolphin.all.sum(dolphin => if is_sulking(dolphin) { lost_to_sulk(dolphin, gross) } else { 0 })
-  Tally { gross, earned: gross - lost }
+  Tally { prize, gross, earned: gross - lost }
 }

@@ -21,7 +21,17 @@ data Notebook {
   raids: Int = 0,
   fish: Int = 4,  // It's negative after a week that was short of supper.
   glee: Int = 0,
+  theory: Int = 0,  // His latest when this flood began.
 }
+
+const predictions: List<Text> = [
+  "a ringleader: a three-star thing above two lesser ones in one tree",
+  "a horizon: three things with equal stars at one height",
+  "a hedge: something at 3 m or lower in every tree",
+  "a flock: five things in one tree",
+  "a survey: things at seven different heights",
+  "a homecoming: ten things in the trees",
+]
 
 // The rest of the first entry that begins this way.
 fn after(page: Page, start: Str) -> Text? {
@@ -46,17 +56,55 @@ fn Notebook.at(self, place: Place) -> List<Loot> {
   Loot.all.filter(item => @places[Int(item)] == place)
 }
 
-fn Notebook.gross_glee(self) -> Int {
+fn Notebook.fresh(self) -> List<(Loot, Stash)> {
+  Loot.all.filter_map(item => {
+    if @places[Int(item)] is :wedged(stash) and not stash.is_old { (item, stash) } else { none }
+  })
+}
+
+// The stars of each tree's fresh wedges, by height, with 0 for a fork that has none.
+fn Notebook.trunks(self) -> [[Int; 16]; 3] {
+  var trunks = [[0; 16]; 3]
+  for (item, stash) in @fresh() { trunks[Int(stash.tree)][stash.height] = item.worth }
+  trunks
+}
+
+fn Notebook.is_right(self) -> Bool {
+  trunks = @trunks()
+  rows = List.filled_by(16, height => trunks.map(trunk => trunk[height]))
+  match @theory {
+    1 => trunks.any(trunk => {
+      trunk[..trunk.find_last_where(stars => stars == 3) else 0].count(stars => stars is 1 | 2) > 1
+    })
+    2 => rows.any(row => row is [1, 1, 1] | [2, 2, 2] | [3, 3, 3])
+    3 => trunks.all(trunk => trunk[1] + trunk[2] + trunk[3] > 0)
+    4 => trunks.any(trunk => trunk.count(stars => stars > 0) > 4)
+    5 => rows.count(row => row.sum() > 0) > 6
+    6 => @fresh().size > 9
+    else => false
+  }
+}
+
+fn Notebook.stashed_glee(self) -> Int {
   Loot.all.sum(item => {
     if @places[Int(item)] is :wedged(stash) { stash_glee(item, stash) } else { 0 }
   })
 }
 
+fn Notebook.prize(self) -> Int {
+  if @is_right() { @stashed_glee() / 2 } else { 0 }
+}
+
+fn Notebook.gross_glee(self) -> Int { @stashed_glee() + @prize() }
 fn Notebook.sulk(self, dolphin: Dolphin) -> Int { @gross_glee() * dolphin.sulk / 100 }
 fn Notebook.waiting_glee(self) -> Int { @gross_glee() - @sulkers.sum(dolphin => @sulk(dolphin)) }
 
+fn Notebook.next_theory(self) -> Int {
+  @theory + if @fresh().is_empty() { 0 } else { 1 }
+}
+
 fn Notebook.begin_flood(edit self) {
-  self = Notebook { places: @places, flood: @flood + 1, glee: @glee }
+  self = Notebook { places: @places, flood: @flood + 1, glee: @glee, theory: @next_theory() }
   for item in Loot.all {
     edit place = @places[Int(item)]
     if item.arrives == @flood or place == :adrift { place = :camp }
@@ -144,7 +192,7 @@ fn check_advice(screen: Page, game: Game) {
   }
 }
 
-// A dry season ends with a line for each stash and each sulker, and then their sum.
+// A dry season ends with a line for each stash, any prize and each sulker, and then their sum.
 fn Notebook.check_scores(self, screen: Page) {
   var scores = List<Text>()
   for item in Loot.all {
@@ -162,12 +210,37 @@ fn Notebook.check_scores(self, screen: Page) {
     )
   }
 
+  if @is_right() { scores.push("{@prize()} for proving him right") }
   for dolphin in @sulkers.sorted_by(dolphin => Int(dolphin)) {
     scores.push("{-@sulk(dolphin)} {dolphin.title}, sulking in a pond")
   }
 
   scores.push("{@waiting_glee()} glee this year, and {@glee} in all")
   expect entries(screen).split_where(line => line == "").any(paragraph => paragraph == scores)
+}
+
+// The diary judges this flood's prediction, and its last paragraph makes the next flood's.
+fn Notebook.check_diary(self, screen: Page) {
+  paragraphs = entries(screen).split_where(line => line == "").map(lines => lines.join(" "))
+  outcome = if @is_right() {
+    "there it is. Being right has given me a better idea."
+  } else {
+    "there is none. The forest has made an error."
+  }
+
+  expect paragraphs.filter(words => words.starts_with("I predicted "))
+    == if @theory == 0 {
+      []
+    } else {
+      ["I predicted {predictions[@theory - 1].cut(':').0}, and {outcome}"]
+    }
+
+  if @flood == 7 or @next_theory() == 0 {
+    expect not screen.text().contains("PREDICTION")
+  } else {
+    expect paragraphs[paragraphs.size - 2]
+      == "PREDICTION: Next year I shall find {predictions[@next_theory() - 1]}."
+  }
 }
 
 // Tries a few orders for each dolphin. Many are refused, and those that aren't go into the plan.
@@ -319,6 +392,7 @@ test "all that a whole game prints agrees with a notebook kept from it" (seed: I
 
     book.glee += book.waiting_glee()
     book.check_scores(screen)
+    book.check_diary(screen)
     if flood < 7 { screen = respond(edit game, "go").page }
   }
 

@@ -176,6 +176,7 @@ pub fn dry_season(edit page: Page, game: Game) {
   }
 
   tally = game.tally()
+  if now.proves_him_right() { score(edit page, tally.prize, "for proving him right") }
   for dolphin in now.sulkers() {
     score(edit page, -glee.lost_to_sulk(dolphin, tally.gross), "{dolphin.title}, sulking in a pond")
   }

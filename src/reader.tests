@@ -179,6 +179,16 @@ fn Notebook.check_week(self, screen: Page) {
     }
 
   expect after(screen, "Glee: ") == "{@glee} so far, and {@waiting_glee()} waiting in the trees."
+  if @theory == 0 {
+    expect after(screen, "Theory: ") is none
+  } else {
+    expect entries(screen).last_items(2)[0]
+      == if @is_right() {
+        "Theory: True so far, for {@prize()} glee. Fresh wedges show {predictions[@theory - 1]}."
+      } else {
+        "Theory: Not yet. For half as much glee again, fresh wedges must show {predictions[@theory - 1]}."
+      }
+  }
 }
 
 // The screen urges the rescue of a loose stash exactly when the game would take that order.
@@ -287,7 +297,7 @@ fn Notebook.follow_plan(edit self, screen: Page, plan: Page) {
 
   @fish = min(fish, 10)
   @raids = raids
-  expect entries(plan).last()
+  expect entries(plan)[Dolphin.all.size]
     == if fish >= 0 {
       "That leaves {@fish} fish."
     } else if screen.text().contains("This is the last week.") {
@@ -349,6 +359,19 @@ fn check_hunger_was_foretold(plan: Page, next: Page) {
   expect was_threatened == (after(next, "Fish: None.") is not none)
 }
 
+// After its supper, the plan says just what the week then did to the prediction.
+fn check_proof_was_foretold(plan: Page, was_right: Bool, is_right: Bool) {
+  ending: List<Text> = if is_right == was_right {
+    []
+  } else if is_right {
+    ["These orders would prove him right."]
+  } else {
+    ["These orders would spoil his prediction."]
+  }
+
+  expect entries(plan)[Dolphin.all.size + 1..] == ending
+}
+
 // The water does one of the things that the River line said that it might.
 fn Notebook.follow_river(edit self, screen: Page, next: Page) {
   (level, next_level) = (water_level(screen), water_level(next))
@@ -378,12 +401,14 @@ test "all that a whole game prints agrees with a notebook kept from it" (seed: I
       book.give_orders(edit game, edit rng)
       plan = respond(edit game, "").page
       book.follow_plan(screen, plan)
+      was_right = book.is_right()
       next = respond(edit game, "go").page
       for line in next.lines {
         if line.strip_prefix("  - ") is some(news) { book.follow_news(news, screen, plan) }
       }
 
       check_hunger_was_foretold(plan, next)
+      check_proof_was_foretold(plan, was_right, book.is_right())
       book.follow_river(screen, next)
       book.check_diagram(next)
       book.check_ledger(respond(edit game, "ledger").page)

@@ -32,7 +32,18 @@ pub fn week(edit page: Page, game: Game) {
     page.entry("Sulking: ", listed(now.sulkers().map(dolphin => dolphin.title)))
   }
 
-  page.entry("Glee:    ", "{game.glee} so far, and {game.tally().earned} waiting in the trees.")
+  tally = game.tally()
+  if now.prediction is some(predicted) {
+    state = if now.proves_him_right() {
+      "True so far, for {tally.prize} glee. Fresh wedges show"
+    } else {
+      "Not yet. For half as much glee again, fresh wedges must show"
+    }
+
+    page.entry("Theory:  ", "{state} {diary.wording(predicted)}.")
+  }
+
+  page.entry("Glee:    ", "{game.glee} so far, and {tally.earned} waiting in the trees.")
 }
 
 table ant_news(ants: Ants) -> Str {
@@ -128,6 +139,12 @@ pub fn plan(edit page: Page, now: Season) {
       "That's {-fish} fish short! The pod would spend all of next week fishing."
     },
   )
+
+  match (now.proves_him_right(), now.orders_prove_him_right()) {
+    (false, true) => page.entry("  ", "These orders would prove him right.")
+    (true, false) => page.entry("  ", "These orders would spoil his prediction.")
+    else => {}
+  }
 }
 
 fn task(now: Season, dolphin: Dolphin) -> Text {

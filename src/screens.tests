@@ -208,3 +208,50 @@ test "a dry season adds up the stashes and the sulks" {
     "   584  glee this year, and 584 in all",
   ]
 }
+
+// A week at 5 m, with a ringleader predicted, the boots and the umbrella low in the fig, and the
+// helmet in the hoard. The kettle is in this tree's fork at the waterline, or else in the hoard.
+fn ringleader_week(kettle_tree: ledger.Tree?) -> Season {
+  var book = stores([:kettle, :umbrella, :helmet, :boots])
+  book.wedge(:boots, :fig, water_at(1), false)
+  book.wedge(:umbrella, :fig, water_at(2), false)
+  if kettle_tree is some(tree) { book.wedge(:kettle, tree, water_at(5), false) }
+  Season.new(water_at(5), book, :ringleader)
+}
+
+// What the plan says below the dolphins and their supper.
+fn stakes(now: Season) -> List<Text> { printed((edit page) => plan(edit page, now))[5..] }
+
+test "the plan says when its orders would prove him right, and they do, whatever the dice" (
+  luck: season.Luck,
+) {
+  var now = ringleader_week(none)
+  now.assign(:tuca, :wedge(:helmet, :fig))
+  expect stakes(now) == []
+
+  now.assign(:tuca, :wedge(:kettle, :fig))
+  expect stakes(now) == ["These orders would prove him right."]
+  _ = now.play_week(luck)
+  expect now.proves_him_right() and stakes(now) == []
+}
+
+test "the plan says when a fetch would spoil his prediction, and not once it's canceled" {
+  var now = ringleader_week(:fig)
+  now.assign(:rosa, :fetch(:kettle))
+  expect stakes(now) == ["These orders would spoil his prediction."]
+  now.assign(:rosa, :fish)
+  expect stakes(now) == []
+}
+
+test "the plan takes the orders together, so a wedge can make up for a fetch" {
+  var book = stores([])
+  book.begin_flood(3)
+  things = Loot.all.filter(item => item.arrives <= 3)
+  for item in things { book.pinch(item) }
+  for at, item in things[..7] { book.wedge(item, :fig, water_at(at + 1), false) }
+  var now = Season.new(water_at(5), book, :survey)
+  now.assign(:bolha, :fetch(things[4]))
+  expect stakes(now) == ["These orders would spoil his prediction."]
+  now.assign(:rosa, :wedge(:flag, :rubber))
+  expect stakes(now) == []
+}

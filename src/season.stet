@@ -1,7 +1,7 @@
 // One wet season, a week at a time. The pod works at the waterline that the player was shown, and
 // only then does the river move.
 import random
-import ./ledger { Ledger, Place, Stash, Tree }
+import ./ledger { Ledger, Place, Stash, Tree, Wedges }
 import ./loot { Loot }
 import ./odds { Roll, Tenths }
 import ./pod { Dolphin, Task }
@@ -145,6 +145,30 @@ pub fn Season.fish_after_supper(self) -> Int {
   }
 
   fish
+}
+
+// The fresh wedges that this week's orders would leave. No die has a say, since a wedge or a fetch
+// always works, and the river only floats old stashes.
+fn Season.planned_wedges(self) -> Wedges {
+  var fresh = @ledger.fresh_wedges()
+  for dolphin in Dolphin.all {
+    match @task(dolphin) {
+      :wedge(item, tree) => fresh[Int(item)] = Stash {
+        tree,
+        height: @river.level,
+        has_flourish: dolphin.has_flourish,
+      }
+      :fetch(item) => fresh[Int(item)] = none
+      :fish | :pinch(_) => {}
+    }
+  }
+
+  fresh
+}
+
+// Whether the prediction will be true once this week is played.
+pub fn Season.orders_prove_him_right(self) -> Bool {
+  @prediction is some(predicted) and predicted.is_shown_by(@planned_wedges())
 }
 
 pub fn Season.chance_to_pinch(self, dolphin: Dolphin, item: Loot) -> Tenths {

@@ -1,14 +1,14 @@
 // How the story ends, by how much glee the pod has made.
 import ./page { Page }
 
-// The players in players.tests average from 3,000 to 13,000, so the last rank takes more than a
+// The players in players.tests average from 6,000 to 13,000, so the last rank takes more than a
 // rule of thumb, or a generous river.
 table Rank | least: Int | title: Str {
   fish     | 0          | "Large Pink Fish"
   nuisance | 1          | "Local Nuisance"
   anomaly  | 5_000      | "Unexplained Phenomenon"
   scandal  | 10_000     | "Scientific Scandal"
-  legend   | 15_000     | "Law of Nature"
+  legend   | 18_000     | "Law of Nature"
 }
 
 fn rank(glee: Int) -> Rank { Rank.all.last_where(each => glee >= each.least) else :fish }
@@ -32,5 +32,5 @@ pub fn write(edit page: Page, glee: Int) {
   }
 }
 
-expect [0, 1, 4_999, 5_000, 14_999, 15_000].map(glee => rank(glee))
+expect [0, 1, 4_999, 5_000, 17_999, 18_000].map(glee => rank(glee))
   == [:fish, :nuisance, :nuisance, :anomaly, :scandal, :legend]

@@ -15,6 +15,7 @@ test "the ending gives the rank, and the glee that the next one would have taken
   ]
 
   expect last_words(9_400).last() == "With 600 more, it would have been: Scientific Scandal."
-  expect last_words(15_000).last()
-    == "Seven floods, and 15000 glee. Your pod is remembered as: Law of Nature."
+  expect last_words(15_000).last() == "With 3000 more, it would have been: Law of Nature."
+  expect last_words(18_000).last()
+    == "Seven floods, and 18000 glee. Your pod is remembered as: Law of Nature."
 }

@@ -66,6 +66,16 @@ pub fn help(edit page: Page) {
       """,
   )
   page.entry(
+    "Theory:  ",
+    """
+      Each of Sir Ambrose's theories predicts what he'll find in the trees. It's judged when the
+      forest drains, on that flood's fresh wedges, so an old stash only counts if you fetch it and
+      wedge it again. His counts are minimums, other stashes spoil nothing, and Tuca's flourish
+      adds no star here. Prove him right, and the prize is half of what all the stashes earn that
+      year, old ones included. If he's wrong, you lose nothing.
+      """,
+  )
+  page.entry(
     "Floods:  ",
     """
       A fresh wedge, |=hat, holds even under water. An old one, |-(hat), floats back to the camp if

@@ -228,6 +228,13 @@ test "'help' warns that a rise of 2 m can skip a stash" {
     )
 }
 
+test "'help' says what counts toward a prediction, and what the prize is" {
+  words = replies(1, ["help"])[0].join(" ")
+  expect words.contains("on that flood's fresh wedges, so an old stash only counts if you fetch it")
+  expect words.contains("Tuca's flourish adds no star here.")
+  expect words.contains("the prize is half of what all the stashes earn that year")
+}
+
 test "'leave' plays the same weeks as 'go', with each one's water, warnings and news" (seed: Int) {
   var patient = Game.new(seed), hasty = Game.new(seed), expected = List<Text>()
   var screen = respond(edit patient, "pinch kettle, go").page

@@ -153,7 +153,7 @@ fn verdict(game: Game) -> List<Text> {
 }
 
 fn conclusion(game: Game) -> List<Text> {
-  if not game.has_new_stash() {
+  if not game.season.ledger.has_new_stash() {
     return ["Nothing new overhead. I put this down to firm leadership, and revise nothing."]
   }
 

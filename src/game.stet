@@ -19,6 +19,12 @@ pub type Game {
   found_at: [Height?; loot.count] = [none; loot.count],
   rng: random.Rng,
 }
+  // A flood has the prediction of his latest theory when it began. If that proves him right, he has
+  // moved on to the next theory by the dry season.
+  claim 0 <= @theories <= @flood - if @season.river.stage == :dry { 0 } else { 1 }
+  claim @season.prediction == prediction.of_theory(
+    @theories - if @season.river.stage == :dry and @season.ledger.has_new_stash() { 1 } else { 0 }
+  )
 
 pub fn Game.new(seed: Int) -> Game {
   var rng = random.new(seed)
@@ -42,15 +48,18 @@ pub fn Game.is_over(self) -> Bool { @is_dry() and @flood == loot.floods }
 
 // What the trees would earn if the forest drained now.
 pub fn Game.tally(self) -> Tally {
+  spec stashes = @season.ledger.stashes().sum(((item, stash)) => glee.of_stash(item, stash))
+  claim result.prize == if @season.proves_him_right() { stashes / 2 } else { 0 }
+  claim result.gross == stashes + result.prize
+  claim if Dolphin.all.all(dolphin => @season.pond(dolphin) is none) {
+    result.earned == result.gross
+  }
+
   glee.tally(
     @season.ledger,
     @season.proves_him_right(),
     dolphin => @season.pond(dolphin) is not none,
   )
-}
-
-pub fn Game.has_new_stash(self) -> Bool {
-  @season.ledger.stashes().any(((_, stash)) => not stash.is_old)
 }
 
 // What his latest theory predicts. In a dry season that's for the next flood, and not the one that
@@ -64,6 +73,7 @@ pub fn Game.assign(edit self, dolphin: Dolphin, task: Task) {
   require not @is_dry()
   claim identical(self, Game { ..old self, season: @season })
   claim @season.ledger == (old @season).ledger and @season.river == (old @season).river
+  claim @season.prediction == (old @season).prediction
   claim succeeds == ((old @season).refusal(dolphin, task) is none)
   claim if succeeds { @season.order(dolphin) == task }
 
@@ -88,14 +98,16 @@ pub fn Game.play_week(edit self) -> List<Event> {
   claim @glee >= old @glee
   claim @glee == old @glee + if @is_dry() { @tally().earned } else { 0 }
   claim @flood == old @flood
+  claim @season.prediction == (old @season).prediction
+  claim every dolphin: Dolphin { @season.order(dolphin) is none }
 
   // The season is played once, on fresh dice, so its own claims hold of the game.
   claim identical((@season, @rng, result), played(old @season, old @rng))
 
   events = @season.play_week(Luck.draw(edit @rng))
-  if @is_dry() {
+  if @season.river.stage == :dry {
+    if @season.ledger.has_new_stash() { @theories += 1 }
     @glee += @tally().earned
-    if @has_new_stash() { @theories += 1 }
   }
 
   events
@@ -120,6 +132,14 @@ pub fn Game.next_flood(edit self) {
   }
 
   claim every channel: Channel { @season.river.is_open(channel) }
+
+  // The flood has the prediction that the diary made. Predictions never go back, and one that came
+  // true is left behind, so none pays twice.
+  claim @season.prediction == (old self).latest_prediction()
+  claim if (old @season).prediction is some(was) {
+    @season.prediction is some(next)
+      and Int(next) >= Int(was) + if (old @season).proves_him_right() { 1 } else { 0 }
+  }
 
   for (item, stash) in @season.ledger.stashes() { @found_at[Int(item)] = stash.height }
   @flood += 1

@@ -42,11 +42,22 @@ pub fn Ledger.stashes(self) -> List<(Loot, Stash)> {
 pub type Wedges = [Stash?; loot.count]
 
 pub fn Ledger.fresh_wedges(self) -> Wedges {
+  claim every item: Loot {
+    match @place(item) {
+      :wedged(stash) if not stash.is_old => result[Int(item)] == stash
+      else => result[Int(item)] is none
+    }
+  }
+
   arrays.map(@places, place => if place is :wedged(stash) and not stash.is_old {
     stash
   } else {
     none
   })
+}
+
+pub fn Ledger.has_new_stash(self) -> Bool {
+  Loot.all.any(item => @place(item) is :wedged(stash) and not stash.is_old)
 }
 
 pub spec fn Ledger.is_free(self, tree: Tree, height: Height) -> Bool {

@@ -10,6 +10,9 @@ pub fn of_theory(number: Int) -> Prediction? { Prediction.all.get(number - 1) }
 
 // Each count is a minimum, and stars are the thing's own, without a flourish.
 pub fn Prediction.is_shown_by(self, fresh: Wedges) -> Bool {
+  // He's never right about bare trees, so being right always gives him something new to explain.
+  claim if result { Loot.all.any(item => fresh[Int(item)] is not none) }
+
   match self {
     :ringleader => Loot.all.any(leader => {
       leader.worth == 3

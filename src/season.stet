@@ -150,6 +150,19 @@ pub fn Season.fish_after_supper(self) -> Int {
 // The fresh wedges that this week's orders would leave. No die has a say, since a wedge or a fetch
 // always works, and the river only floats old stashes.
 fn Season.planned_wedges(self) -> Wedges {
+  claim every item: Loot {
+    if @is_left_alone(item) { result[Int(item)] == @ledger.fresh_wedges()[Int(item)] }
+  }
+
+  claim every dolphin: Dolphin {
+    match @task(dolphin) {
+      :fish => true
+      :pinch(item) | :fetch(item) => result[Int(item)] is none
+      :wedge(item, tree) => result[Int(item)]
+        == Stash { tree, height: @river.level, has_flourish: dolphin.has_flourish }
+    }
+  }
+
   var fresh = @ledger.fresh_wedges()
   for dolphin in Dolphin.all {
     match @task(dolphin) {
@@ -275,6 +288,23 @@ fn flowed(take water: River, weather: Weather) -> River {
   water
 }
 
+// Each thing was either left alone, or was in an order that has been done.
+proof fn plan_comes_true(start: Season, luck: Luck, level: Height, after: Ledger) {
+  require every dolphin: Dolphin { start.is_done(dolphin, luck.pinches[Int(dolphin)], after) }
+  require every item: Loot {
+    if start.is_left_alone(item) {
+      after.place(item)
+        == if drowned(level, start.ledger.place(item)) { :adrift } else { start.ledger.place(item) }
+    }
+  }
+
+  claim after.fresh_wedges() == start.planned_wedges()
+
+  prove every item: Loot {
+    after.fresh_wedges()[Int(item)] == start.planned_wedges()[Int(item)]
+  }
+}
+
 pub fn Season.play_week(edit self, luck: Luck) -> List<Event> {
   // The river moves once, so its own claims hold of the week.
   claim @river == flowed(old @river, luck.weather)
@@ -303,6 +333,11 @@ pub fn Season.play_week(edit self, luck: Luck) -> List<Event> {
       (@ledger.place(item) != (old @ledger).place(item)) == (old self).would_float(item)
     }
   }
+
+  // Whatever the dice do, the week leaves the prediction as the plan said that it would.
+  claim @prediction == old @prediction
+  claim @ledger.fresh_wedges() == (old self).planned_wedges()
+  claim @proves_him_right() == (old self).orders_prove_him_right()
 
   // A week of fishing always ends a hunger, so the pod can't be stuck in one.
   claim if Dolphin.all.all(dolphin => (old self).task(dolphin) == :fish) { not @is_hungry }
@@ -373,6 +408,7 @@ pub fn Season.play_week(edit self, luck: Luck) -> List<Event> {
 
   @jumpiness = start.orders.count(order => order is some(:pinch(_)))
   @week += 1
+  proof plan_comes_true(start, luck, @river.level, @ledger)
   events
 }
 

@@ -28,6 +28,7 @@ pub fn prompt(game: Game) -> Str {
 spec fn is_same_week(before: Game, after: Game) -> Bool {
   after.flood == before.flood
     and after.glee == before.glee
+    and after.season.prediction == before.season.prediction
     and after.season.week == before.season.week
     and after.season.river == before.season.river
     and after.season.ledger == before.season.ledger

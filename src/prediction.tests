@@ -1,22 +1,24 @@
+import random
 import ./fixtures { stores, water_at }
 
-fn wedges(spots: [(Loot, Tree, Int)]) -> Wedges {
+// A thing, its tree and its height.
+type Spot = (Loot, Tree, Int)
+
+fn wedges(spots: [Spot]) -> Wedges {
   var fresh: Wedges = [none; loot.count]
   for (item, tree, height) in spots { fresh[Int(item)] = Stash { tree, height } }
   fresh
 }
 
-fn shows(predicted: Prediction, spots: [(Loot, Tree, Int)]) -> Bool {
-  predicted.is_shown_by(wedges(spots))
-}
+fn shows(predicted: Prediction, spots: [Spot]) -> Bool { predicted.is_shown_by(wedges(spots)) }
 
 // Puts the first few things in these forks.
-fn filling(forks: [(Tree, Int)]) -> List<(Loot, Tree, Int)> {
+fn filling(forks: [(Tree, Int)]) -> List<Spot> {
   List.filled_by(forks.size, at => (Loot.all[at], forks[at].0, forks[at].1))
 }
 
 // The least that bears each prediction out.
-fn example(predicted: Prediction) -> List<(Loot, Tree, Int)> {
+fn example(predicted: Prediction) -> List<Spot> {
   match predicted {
     :ringleader => [(:kettle, :fig, 9), (:umbrella, :fig, 4), (:boots, :fig, 1)]
     :horizon => [(:umbrella, :fig, 4), (:helmet, :rubber, 4), (:trousers, :kapok, 4)]
@@ -90,4 +92,48 @@ test "an old stash only counts once it has been fetched and wedged again" {
   book.fetch(:kettle, water_at(5))
   book.wedge(:kettle, :fig, water_at(5), false)
   expect Prediction.ringleader.is_shown_by(book.fresh_wedges())
+}
+
+// A slow model, from the words of the predictions. It mustn't share code with `is_shown_by`.
+fn is_as_predicted(predicted: Prediction, spots: [Spot]) -> Bool {
+  match predicted {
+    :ringleader => any_three(spots, (a, b, c) => {
+      a.0.worth == 3 and [b, c].all(low => low.1 == a.1 and low.2 < a.2 and low.0.worth < a.0.worth)
+    })
+    :horizon =>
+      any_three(spots, (a, b, c) => a.0.worth == b.0.worth == c.0.worth and a.2 == b.2 == c.2)
+    :hedge => Set.of(spots.filter(spot => spot.2 < 4).map(spot => spot.1)).size == 3
+    :flock => spots.any(one => spots.count(other => other != one and other.1 == one.1) > 3)
+    :survey =>
+      List.filled_by(16, height => height).count(height => spots.any(spot => spot.2 == height)) > 6
+    :homecoming => spots.size > 9
+  }
+}
+
+fn any_three(spots: [Spot], fit: fn(Spot, Spot, Spot) -> Bool) -> Bool {
+  spots.any(a => spots.any(b => spots.any(c => a != b and b != c and a != c and fit(a, b, c))))
+}
+
+test "each prediction is judged as a slow model does, in crowded forests and in bare ones" {
+  var rng = random.new(1), times_true = [0; 6]
+  forests = 2000
+  for _ in 0..forests {
+    var spots = List<Spot>(), fresh: Wedges = [none; loot.count]
+    crest = rng.between(2, 15)
+    for _ in 0..rng.below(40) {
+      (item, tree, height) =
+        (Loot.all[rng.below(loot.count)], Tree.all[rng.below(3)], rng.between(1, crest))
+      if spots.any(spot => spot.0 == item or (spot.1, spot.2) == (tree, height)) { continue }
+      spots.push((item, tree, height))
+      fresh[Int(item)] = Stash { tree, height, has_flourish: rng.below(3) == 0 }
+    }
+
+    for predicted in Prediction.all {
+      expect predicted.is_shown_by(fresh) == is_as_predicted(predicted, spots)
+      if predicted.is_shown_by(fresh) { times_true[Int(predicted)] += 1 }
+    }
+  }
+
+  // The forests have to try both answers for each prediction.
+  expect times_true.all(times => 100 <= times <= forests - 100)
 }

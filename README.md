@@ -3,6 +3,7 @@
 Lead four pink river dolphins through seven floods. Pinch things from Sir Ambrose Plumb's survey
 expedition, wedge them in the trees at high water, and get out before the channels close. When the
 forest drains, read his diary as he finds his kettle overhead and revises his theory of kettles.
+Each theory predicts what he'll find next year, and proving him right earns half as much glee again.
 
      7 m      |                   |                   |-(kettle)
      6 m      |                   |                   |
@@ -48,7 +49,13 @@ These are about the game's state. The proofs stop short of the words on the scre
 - A channel closes only in a week when the river has a warning for it. A dolphin is stranded only if
   it was sent to the tree behind such a channel. A new flood opens the channels and frees the pod.
 - Of the stashes that nobody fetches, a rise takes exactly those that the rules had marked as loose.
-- A stash earns more glee higher up the same tree, and a year's sulks never cost earlier years' glee.
+- A stash's own glee is more higher up the same tree, and a year's sulks never cost earlier years'
+  glee, with or without a prize.
+- A flood keeps the prediction of his latest theory when it began. The prize is half of what all the
+  stashes earn, rounded down, if that prediction is judged true, and nothing otherwise. Once one has
+  paid, every later flood has a later one. The judging itself is only tested.
+- Whatever the dice do, a week leaves exactly the fresh wedges that were worked out from its orders,
+  so the prediction is then judged as the plan foresaw.
 - A line that's refused leaves the game as it was, and time only passes on a line that's read as
   having `go` or `leave` in it.
 
@@ -59,6 +66,9 @@ These are about the game's state. The proofs stop short of the words on the scre
   each, and src/reader.tests plays whole games and holds the screens to a notebook kept from them.
   It also checks that a rescue they urge is allowed, and that a hunger they threaten comes.
 - That the diary has the right heights and leaves nothing out.
+- Which prediction each theory makes, and whether the fresh wedges show it. There are examples at the
+  edge of each, and a slow model. The reader also holds the Theory line, the end of the plan, the
+  diary's verdict and prediction, and the prize in the score to its notebook.
 - How a typed line is read, that a good one is obeyed, and who's asked first for an unnamed order.
   src/roster.tests plays whole games and holds each line to its own roster of who was told what.
 - How the odds of a pinch or a closing are worked out, the fishing, and the sums of glee.

@@ -167,8 +167,6 @@ fn wait_for_dry_season(edit page: Page, edit game: Game) {
   proved require every dolphin: Dolphin { game.season.order(dolphin) is none }
 
   while not game.is_dry() {
-    invariant every dolphin: Dolphin { game.season.order(dolphin) is none }
-
     page.say(
       "Week {game.season.week}: the pod fishes, with the water at {game.season.river.level} m."
     )

@@ -1,6 +1,5 @@
 // Where everything is. Each object has one entry, so it can't be lost or be in two places, and the
 // methods here are the only ways to move it.
-import arrays
 import ./loot { Flood, Loot }
 import ./river { Channel, Height, River }
 
@@ -49,11 +48,12 @@ pub fn Ledger.fresh_wedges(self) -> Wedges {
     }
   }
 
-  arrays.map(@places, place => if place is :wedged(stash) and not stash.is_old {
-    stash
-  } else {
-    none
-  })
+  var fresh: Wedges = [none; loot.count]
+  for at, place in @places {
+    if place is :wedged(stash) and not stash.is_old { fresh[at] = stash }
+  }
+
+  fresh
 }
 
 pub fn Ledger.has_new_stash(self) -> Bool {

@@ -1,7 +1,10 @@
 # Notes
 
 ## Open questions about the spec
-None.
+- May a channel close unwarned while I `wait`? The ticket gives the weeks in between no line of their
+  own, but the spec and rule 4 say that a channel always gives warning. The rule wins, just where they
+  clash: if a channel closes in such a week, its WARNING is printed before that week's news. Every
+  other warning in those weeks is left out.
 
 ## Rules that must always hold
 1. I can only wedge a thing, or fetch it back, at the height where the water stands this week.
@@ -20,6 +23,8 @@ None.
 11. What the week's screen and the plan say about the prediction is true. If the plan says that my
     orders would prove him right, it's true once that week is played, whatever the dice do.
 12. A year's sulks never cost earlier years' glee.
+13. Waiting leaves the game exactly where saying `go` for each of those weeks would have.
+14. Once the water is as high as I asked, or is falling, waiting plays no further week.
 
 ## Other rules that a player would notice
 The game's `help` and `pod` give the rules for glee, predictions, fish, ponds and each dolphin.
@@ -75,5 +80,11 @@ Besides those:
 - Things, trees and dolphins can be shortened to any start that fits just one. Commands shorten only
   to `p`, `w`, `f`, `g`, `l` and `?`, so Pipa needs at least `pi`. The words `the`, `in`, `into` and
   `up` are skipped, so the theodolite is `th` or `theo`, and never `the`.
-- `go`, `leave` and `quit` have to be last on their line, so nobody is sent into a week unseen.
+- `wait HEIGHT` plays the week on its orders, and then the pod fishes until the water is at HEIGHT or
+  higher, or has begun to fall. It prints each week's news, and then the screen where it stops. It
+  doesn't stop for a warning or a loose stash.
+- HEIGHT is 1 to 15, in digits with no sign, and may have leading zeros. If the water is already that
+  high, the river is falling or the forest is dry, the line is refused with "There's nothing to wait
+  for." A river with no chance of rising isn't falling yet, so a wait then plays one week.
+- `go`, `wait`, `leave` and `quit` have to be last on their line, so nobody is sent into a week unseen.
 - The end of the input quits. Nothing is saved.

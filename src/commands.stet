@@ -2,9 +2,19 @@
 import ./ledger { Tree }
 import ./loot { Loot }
 import ./pod { Dolphin, Task }
+import ./river { Height }
 
 // An order that names no dolphin goes to the best one that's free.
-pub type Command = order(Dolphin?, Task) | go | leave | look | ledger | pod | help | quit
+pub type Command =
+  | order(Dolphin?, Task)
+  | go
+  | wait(Height)
+  | leave
+  | look
+  | ledger
+  | pod
+  | help
+  | quit
 
 pub type Mistake =
   | unknown_word(Text)
@@ -21,6 +31,7 @@ table Verb | short: Str? | usage: Str {
   fetch    | "f"         | "fetch THING"
   fish     | none        | "DOLPHIN fish"
   go       | "g"         | "go"
+  wait     | none        | "wait HEIGHT, from 1 to 15"
   leave    | none        | "leave"
   look     | "l"         | "look"
   ledger   | none        | "ledger"
@@ -31,7 +42,7 @@ table Verb | short: Str? | usage: Str {
 
 const filler: List<Text> = ["the", "in", "into", "up"]
 
-pub fn Command.ends_the_line(self) -> Bool { self is :go | :leave | :quit }
+pub fn Command.ends_the_line(self) -> Bool { self is :go | :wait(_) | :leave | :quit }
 
 pub fn parse(line: Str) -> List<Command> {
   // Nothing can be ordered for a week whose warnings haven't been shown yet.
@@ -73,6 +84,8 @@ fn parse_verb(dolphin: Dolphin?, verb: Verb, rest: [Str]) -> Command {
     :fetch if rest is [item] => :order(dolphin, :fetch(parse_item(item)))
     :fish if dolphin is not none and rest.is_empty() => :order(dolphin, :fish)
     :go if is_bare => :go
+    :wait if dolphin is none and rest is [word] and parse_height(word) is some(height) =>
+      :wait(height)
     :leave if is_bare => :leave
     :look if is_bare => :look
     :ledger if is_bare => :ledger
@@ -89,6 +102,11 @@ fn parse_item(word: Str) -> Loot {
 
 fn parse_tree(word: Str) -> Tree {
   complete(word, Tree.all, tree => tree.name) else fail Mistake.unknown_tree(word)
+}
+
+fn parse_height(word: Str) -> Height? {
+  metres = try word.parse_digits(10)
+  if 1 <= metres <= river.top { metres } else { none }
 }
 
 // Finds the one choice whose name begins with this word.

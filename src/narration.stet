@@ -105,7 +105,7 @@ pub fn mistake(slip: Mistake) -> Text {
     :unknown_tree(word) => "There's no tree called {quoted(word)}. Choose fig, rubber or kapok."
     :ambiguous(word, names) => "{quoted(word)} could be {listed(names, "or")}."
     :usage(form) => "Say it like this: {form}."
-    :not_last => "Nothing can follow 'go', 'leave' or 'quit' on the same line."
+    :not_last => "Nothing can follow 'go', 'wait', 'leave' or 'quit' on the same line."
   }
 }
 

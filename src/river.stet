@@ -121,6 +121,10 @@ pub fn River.chance_of_rise(self) -> Tenths {
   if @stage is :rising(signs) { chance_of_rise(signs.ants, signs.thunder) } else { 0 }
 }
 
+pub fn River.is_rising_toward(self, height: Height) -> Bool {
+  @stage is :rising(_) and @level < height
+}
+
 pub fn River.is_open(self, channel: Channel) -> Bool { not @closed[Int(channel)] }
 
 pub fn River.has_closed_since(self, earlier: River, channel: Channel) -> Bool {

@@ -80,9 +80,11 @@ table omen(channel: Channel) -> Str {
   :needle => "Driftwood is knocking in the Needle"
 }
 
-pub fn warnings(edit page: Page, water: River) {
+pub fn warnings(edit page: Page, water: River, channels: [Channel] = Channel.all) {
   for tree in ledger.Tree.all {
-    if tree.channel is some(channel) and water.warning(channel) is some(risk) {
+    if tree.channel is some(channel)
+        and channels.has(channel)
+        and water.warning(channel) is some(risk) {
       page.entry(
         "WARNING: ",
         "{risk} in 10 that {channel.title} closes this week, on anyone at the {tree.name}. {omen(channel)}.",

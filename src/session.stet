@@ -6,13 +6,14 @@ import ./guide
 import ./narration
 import ./page { Page }
 import ./pod { Dolphin, Task }
+import ./river { Channel, Height }
 import ./screens
 import ./season { Refusal, Season }
 
 pub data Reply { page: Page, was_refused: Bool = false, is_last: Bool = false }
 
 // The refusals that aren't about one dolphin's task.
-type Objection = nobody_is_free | forest_is_dry
+type Objection = nobody_is_free | forest_is_dry | nothing_to_wait_for
 
 pub fn opening(game: Game, seed: Int) -> Page {
   var page = Page.new()
@@ -34,6 +35,8 @@ spec fn is_same_week(before: Game, after: Game) -> Bool {
     and after.season.ledger == before.season.ledger
 }
 
+spec fn takes_time(command: Command) -> Bool { command is :go | :wait(_) | :leave }
+
 // After these commands, the last order that this dolphin was given by name this week is to fish.
 spec fn is_told_to_fish(dolphin: Dolphin, before: Game, orders: [Command]) -> Bool {
   last = orders.last() else return before.season.order(dolphin) == :fish
@@ -46,7 +49,7 @@ pub fn respond(edit game: Game, line: Str) -> Reply {
 
   // Time only passes on a line that's understood from end to end, and that asks for it.
   claim is_same_week(old game, game)
-    or (commands.parse(line) returns orders and orders.any(command => command is :go | :leave))
+    or (commands.parse(line) returns orders and orders.any(command => takes_time(command)))
 
   // The line is tried on a copy, so that a slip late in it doesn't leave half a plan.
   var draft = game
@@ -57,6 +60,7 @@ pub fn respond(edit game: Game, line: Str) -> Reply {
       Refusal(reason) => narration.refusal(reason)
       Objection(:nobody_is_free) => "Nobody is free. Name a dolphin to change its order."
       Objection(:forest_is_dry) => "The forest is dry, and dolphins can't walk."
+      Objection(:nothing_to_wait_for) => "There's nothing to wait for."
     })
 
     if line.has(',') { page.say("Nothing on that line was done.") }
@@ -69,11 +73,11 @@ pub fn respond(edit game: Game, line: Str) -> Reply {
 
 fn obey(edit game: Game, orders: [Command]) -> Reply {
   proved require every at in 0..orders.size - 1 { not orders[at].ends_the_line() }
-  claim is_same_week(old game, game) or orders.any(command => command is :go | :leave)
+  claim is_same_week(old game, game) or orders.any(command => takes_time(command))
   claim if succeeds { not result.was_refused }
 
   // A dolphin that was told to fish is still fishing on the next line, or when the week is played.
-  claim if succeeds and not orders.any(command => command is :go | :leave) {
+  claim if succeeds and not orders.any(command => takes_time(command)) {
     every dolphin: Dolphin {
       if is_told_to_fish(dolphin, old game, orders) { game.season.order(dolphin) == :fish }
     }
@@ -87,7 +91,7 @@ fn obey(edit game: Game, orders: [Command]) -> Reply {
 
   var page = Page.new()
   for at, command in orders {
-    invariant if not orders[..at].any(done => done is :go | :leave) {
+    invariant if not orders[..at].any(done => takes_time(done)) {
       every dolphin: Dolphin {
         if is_told_to_fish(dolphin, old game, orders[..at]) { game.season.order(dolphin) == :fish }
       }
@@ -107,6 +111,10 @@ fn obey(edit game: Game, orders: [Command]) -> Reply {
         if command == :leave { wait_for_dry_season(edit page, edit game) }
         show(edit page, game)
         if game.is_over() { ending.write(edit page, game.glee) }
+      }
+      :wait(height) => {
+        wait_for_water(edit page, edit game, height)
+        screens.week(edit page, game)
       }
       :look => show(edit page, game)
       :ledger => screens.accounts(edit page, game.season)
@@ -160,6 +168,23 @@ fn volunteer(now: Season, task: Task) -> Dolphin {
 fn play_week(edit page: Page, edit game: Game) {
   turn = game.flood + game.season.week
   for event in game.play_week() { page.entry("  - ", narration.event(event, turn)) }
+}
+
+fn wait_for_water(edit page: Page, edit game: Game, height: Height) {
+  if not game.season.river.is_rising_toward(height) { fail Objection.nothing_to_wait_for }
+  play_week(edit page, edit game)
+  while game.season.river.is_rising_toward(height) { play_week_unseen(edit page, edit game) }
+}
+
+// This week had no screen, and a channel never closes without a warning. So one that closes has its
+// warning printed ahead of the news, and the others keep quiet.
+fn play_week_unseen(edit page: Page, edit game: Game) {
+  before = game.season.river
+  var news = Page.new()
+  play_week(edit news, edit game)
+  closed = Channel.all.filter(channel => game.season.river.has_closed_since(before, channel))
+  screens.warnings(edit page, before, closed)
+  page.verbatim(news.lines)
 }
 
 // The skipped weeks aren't drawn, but their channels still give warning.

@@ -47,6 +47,7 @@ pub fn help(edit page: Page) {
     "  fetch THING        take it back out, if it's at the waterline",
     "  DOLPHIN fish       cancel its order, and keep it fishing this week",
     "  go                 play the week; anyone without an order fishes",
+    "  wait HEIGHT        play the week, and fish until the water's there or falls",
     "  leave              play the week, and then fish until the forest is dry",
     "  look, ledger, pod  see the forest, where everything is, or who's who",
     "  quit               stop; the game isn't saved",

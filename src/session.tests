@@ -220,6 +220,11 @@ test "'help' says what 'fish' does" {
   expect words.contains("Tuca isn't free that week, and only takes an order that names him.")
 }
 
+test "'help' lists 'wait'" {
+  expect replies(1, ["help"])[0]
+    .has("wait HEIGHT play the week, and fish until the water's there or falls")
+}
+
 test "'help' warns that a rise of 2 m can skip a stash" {
   expect replies(1, ["help"])[0]
     .join(" ")

@@ -59,3 +59,90 @@ test "a warning that was on the last screen isn't printed again" {
   expect news_and_title(respond(edit game, "wait 15").page)
     == ["- The Needle closes.", "Flood 1 of 7, week 7: water at 8 m"]
 }
+
+test "orders are played first, and the pod is free again where the wait stops" {
+  var game = Game.new(3)
+  expect news_and_title(respond(edit game, "pinch kettle, wait 3").page) == [
+    "- Pipa pinches the kettle, and leaves a wet leaf as a receipt.",
+    "Flood 1 of 7, week 3: water at 4 m",
+  ]
+
+  expect entries(respond(edit game, "wedge kettle kapok").page) == [
+    "Bolha fishes, for 3",
+    "Pipa fishes, for 2",
+    "Tuca wedges the kettle in the kapok, for 192 glee",
+    "Rosa fishes, for 2",
+    "That leaves 10 fish.",
+  ]
+}
+
+test "a rise of 2 m can pass the height, which ends the wait" {
+  var game = Game.new(4)
+  expect news_and_title(respond(edit game, "wait 2").page) == ["Flood 1 of 7, week 2: water at 3 m"]
+  expect respond(edit game, "wait 3").page.lines == ["There's nothing to wait for."]
+}
+
+test "a river that turns ends the wait, and quietly if no channel closes" {
+  var game = Game.new(19)
+  screen = respond(edit game, "pinch kettle, wait 15").page
+  expect news_and_title(screen) == [
+    "- Pipa pinches the kettle, and leaves a wet leaf as a receipt.",
+    "Flood 1 of 7, week 6: water at 4 m",
+  ]
+
+  expect entries(screen).has("River: Falling, from a crest of 5 m. Two weeks are left.")
+  expect respond(edit game, "wait 15").page.lines == ["There's nothing to wait for."]
+}
+
+test "a refused wait says why, and leaves the week's orders alone" {
+  usage = "Say it like this: wait HEIGHT, from 1 to 15."
+  not_last = "Nothing can follow 'go', 'wait', 'leave' or 'quit' on the same line."
+  (line, words) = each(
+    ("wait", usage),
+    ("wait 0", usage),
+    ("wait 16", usage),
+    ("wait high", usage),
+    ("rosa wait 5", usage),
+    ("wait 1", "There's nothing to wait for."),
+    ("pinch kettle, wait 1", "There's nothing to wait for.\nNothing on that line was done."),
+    ("wait 5, go", "{not_last}\nNothing on that line was done."),
+    ("go, wait 5", "{not_last}\nNothing on that line was done."),
+  )
+
+  var game = game_after(3, ["rosa fish"])
+  before = game.season
+  expect respond(edit game, line).page.text() == words
+  expect game.season == before
+}
+
+test "an old stash floats during a wait, and no wait starts the rains" {
+  var game = game_after(3, ["pinch kettle, pinch boots, go", "wedge kettle fig, wait 4", "leave"])
+  expect respond(edit game, "wait 5").page.lines == ["There's nothing to wait for."]
+  _ = respond(edit game, "go")
+  expect news_and_title(respond(edit game, "pinch trousers, wait 4").page) == [
+    "- Pipa pinches the trousers without breaking eye contact.",
+    "- The river floats the kettle loose, and off toward the camp.",
+    "Flood 2 of 7, week 4: water at 4 m",
+  ]
+
+  expect entries(respond(edit game, "ledger").page)[0]
+    == "kettle*** adrift, and can't be pinched again this year"
+}
+
+test "orders from earlier lines are played, and the hunger that they bring is waited out" {
+  var game = game_after(3, [
+    "pinch kettle, pinch umbrella, pinch helmet, pinch boots, go",
+    "w kettle kapok, w helmet rubber, w boots fig",
+  ])
+
+  screen = respond(edit game, "wait 5").page
+  expect news_and_title(screen) == [
+    "- Pipa wedges the boots in the fig, and wipes off the finprints.",
+    "- Tuca wedges the kettle in the kapok at a devastating angle.",
+    "- Rosa wedges the helmet in the rubber the way it was done in her day.",
+    "- There isn't enough supper. Words are clicked that can't be taken back.",
+    "Flood 1 of 7, week 4: water at 5 m",
+  ]
+
+  expect entries(screen).has("Fish: 5 in the larder. Each dolphin eats 1, and a fisher catches 2.")
+}

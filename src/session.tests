@@ -307,6 +307,49 @@ fn likely_line(game: Game, edit rng: random.Rng) -> Text {
   lines[rng.below(lines.size)]
 }
 
+// The height of the water on this screen, unless it's falling or gone.
+fn rising_level(screen: Page) -> Int? {
+  if screen.text().contains("Falling, from a crest") { return none }
+  (try (try screen.text().cut_text(": water at ").1).words().first()).to_int()
+}
+
+// Waits the slow way, by reading each screen and saying 'go', and returns what 'wait' should print.
+fn go_until(edit game: Game, height: Int) -> List<Text> {
+  var screen = respond(edit game, "look").page, printed = List<Text>(), weeks = 0
+  while rising_level(screen) is some(level) and level < height {
+    next = respond(edit game, "go").page
+    for name in ["Sleeve", "Needle"] {
+      if weeks == 0 or not entries(next).has("- The {name} closes.") { continue }
+      warning =
+        entries(screen).first_where(line => line.starts_with("WARNING: ") and line.contains(name))
+      printed.push(warning else panic("the {name} gave no warning"))
+    }
+
+    printed.extend(entries(next).split_where(line => line == "")[0])
+    screen = next
+    weeks += 1
+  }
+
+  if weeks == 0 { return ["There's nothing to wait for."] }
+  last = entries(screen)
+  printed + last[(last.find("") else panic("no screen"))..]
+}
+
+test "in whole games, 'wait' does and prints what saying 'go' for each week would" (seed: Int) {
+  var hasty = Game.new(seed), patient = Game.new(seed), rng = random.stream(seed, 1)
+  while not hasty.is_over() {
+    if rng.below(6) == 0 {
+      height = rng.between(1, 15)
+      expect entries(respond(edit hasty, "wait {height}").page) == go_until(edit patient, height)
+    } else {
+      line = likely_line(hasty, edit rng)
+      expect respond(edit hasty, line).page.lines == respond(edit patient, line).page.lines
+    }
+
+    expect (hasty.flood, hasty.season, hasty.glee) == (patient.flood, patient.season, patient.glee)
+  }
+}
+
 test "a whole game fits the terminal, and ends with the expedition going home" {
   seed = each(0..8)
   var game = Game.new(seed), rng = random.stream(seed, 1)
@@ -331,8 +374,13 @@ test "nothing that's printed in the last flood looks forward to another" (seed: 
   }
 }
 
-test "no channel is said to close without a warning printed that week" (seed: Int, leaves: Bool) {
+test "no channel is said to close without a warning printed that week" (
+  seed: Int,
+  leaves: Bool,
+  waits: Bool,
+) {
   var game = Game.new(seed), lines = copy opening(game, seed).lines
+  if waits { lines.extend(respond(edit game, "wait 15").page.lines) }
   while not game.is_dry() {
     lines.extend(respond(edit game, if leaves { "leave" } else { "go" }).page.lines)
   }

@@ -97,7 +97,8 @@ pub fn Game.play_week(edit self) -> List<Event> {
   require not @is_dry()
   claim @glee >= old @glee
   claim @glee == old @glee + if @is_dry() { @tally().earned } else { 0 }
-  claim @flood == old @flood
+  claim @flood == old @flood and @season.week == (old @season).week + 1
+  claim if (old @season).river.stage is :rising(_) { @season.river.stage is :rising(_) | :turned }
   claim @season.prediction == (old @season).prediction
   claim every dolphin: Dolphin { @season.order(dolphin) is none }
 

@@ -308,6 +308,7 @@ proof fn plan_comes_true(start: Season, luck: Luck, level: Height, after: Ledger
 pub fn Season.play_week(edit self, luck: Luck) -> List<Event> {
   // The river moves once, so its own claims hold of the week.
   claim @river == flowed(old @river, luck.weather)
+  claim @week == old @week + 1
 
   // Every order is carried out, each raider rolls its own die, and no order lasts into next week.
   claim every dolphin: Dolphin {

@@ -170,15 +170,51 @@ fn play_week(edit page: Page, edit game: Game) {
   for event in game.play_week() { page.entry("  - ", narration.event(event, turn)) }
 }
 
+// The water is as high as was asked, or it's falling or gone.
+spec fn is_done_waiting(game: Game, height: Height) -> Bool {
+  game.season.river.level >= height or game.season.river.stage is :turned | :draining | :dry
+}
+
+// Only the claims use this. It's what `go` does to a game that isn't dry.
+fn after_go(take game: Game) -> Game {
+  _ = game.play_week()
+  game
+}
+
+spec fn after_weeks(start: Game, weeks: Int) -> Game {
+  if weeks <= 0 { return start }
+  before = after_weeks(start, weeks - 1)
+  if before.is_dry() { before } else { after_go(before) }
+}
+
 fn wait_for_water(edit page: Page, edit game: Game, height: Height) {
+  // It plays until there's nothing to wait for, and not a week more.
+  claim fails == is_done_waiting(old game, height)
+  claim is_done_waiting(game, height)
+  claim before Game.play_week(playing) { not is_done_waiting(playing, height) }
+
+  // The whole game, dice included, is where saying `go` for each of those weeks would leave it.
+  claim identical(game, after_weeks(old game, game.season.week - (old game).season.week))
+
+  // A wait never runs on into the dry season, so there's always a week to show.
+  claim if succeeds { game.season.river.stage is :rising(_) | :turned }
+
   if not game.season.river.is_rising_toward(height) { fail Objection.nothing_to_wait_for }
   play_week(edit page, edit game)
-  while game.season.river.is_rising_toward(height) { play_week_unseen(edit page, edit game) }
+  while game.season.river.is_rising_toward(height) {
+    invariant game.season.river.stage is :rising(_) | :turned
+    invariant game.season.week > (old game).season.week
+    invariant identical(game, after_weeks(old game, game.season.week - (old game).season.week))
+
+    play_week_unseen(edit page, edit game)
+  }
 }
 
 // This week had no screen, and a channel never closes without a warning. So one that closes has its
 // warning printed ahead of the news, and the others keep quiet.
 fn play_week_unseen(edit page: Page, edit game: Game) {
+  proved require every dolphin: Dolphin { game.season.order(dolphin) is none }
+
   before = game.season.river
   var news = Page.new()
   play_week(edit news, edit game)

@@ -17,9 +17,9 @@ Each theory predicts what he'll find next year, and proving him right earns half
     tmp/main --seed 3     # the same river every time
 
 Type orders, and then `go` to play the week. Anyone without an order fishes. An order that names no
-dolphin goes to one that's free, and `rosa fish` keeps Rosa out of that for the week. `help` gives
-the rules. On river 3, these lines get you a first diary entry, though a bolder pod would wait for
-more water:
+dolphin goes to one that's free, and `rosa fish` keeps Rosa out of that for the week. `wait 7` plays
+the week, and then fishes until the water is at 7 m or has begun to fall. `help` gives the rules. On
+river 3, these lines get you a first diary entry, though a bolder pod would wait for more water:
 
     pinch kettle, go
     go
@@ -56,8 +56,11 @@ These are about the game's state. The proofs stop short of the words on the scre
   paid, every later flood has a later one. The judging itself is only tested.
 - Whatever the dice do, a week leaves exactly the fresh wedges that were worked out from its orders,
   so the prediction is then judged as the plan foresaw.
+- Waiting leaves the whole game, dice included, where playing each of those weeks in turn would. It
+  goes on until the water is high enough or falling, and plays no week after that. It's turned down
+  exactly when that's already so, or the forest is dry. Reading the height is only tested.
 - A line that's refused leaves the game as it was, and time only passes on a line that's read as
-  having `go` or `leave` in it.
+  having `go`, `wait` or `leave` in it.
 
 ## What's only tested
 - That the dice are fair and independent, and that in real games things happen as often as their
@@ -65,6 +68,8 @@ These are about the game's state. The proofs stop short of the words on the scre
 - That the screens print those signs, odds, warnings, loose stashes and places. There are examples of
   each, and src/reader.tests plays whole games and holds the screens to a notebook kept from them.
   It also checks that a rescue they urge is allowed, and that a hunger they threaten comes.
+- What a wait prints: each week's news, the warning of a channel that closes on the way, and the last
+  screen. In whole games it's held to a player who reads each screen and says `go`.
 - That the diary has the right heights and leaves nothing out.
 - Which prediction each theory makes, and whether the fresh wedges show it. There are examples at the
   edge of each, and a slow model. The reader also holds the Theory line, the end of the plan, the

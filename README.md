@@ -28,37 +28,43 @@ river 3, these lines get you a first diary entry, though a bolder pod would wait
     leave
 
 ## What's proved
-These are about the game's state. The proofs stop short of the words on the screen.
+These are about the game's state. What the screen says, and that a typed line is turned into the right
+orders, weeks of play or height to wait for, are only tested.
 - A thing goes into a tree, or is fetched from one, only at that week's waterline.
-- Each object has exactly one place, and no two share a fork. In a week, a thing that nobody has an
-  order for stays put, unless it's an old stash that the water has risen above. Between floods,
-  the hoard and the stashes stay where they are, and what was adrift goes back to the camp.
-- An order is accepted exactly when its dolphin isn't in a pond, the pod isn't hungry (fishing is
-  always fine), the thing is in the right place, the fork is free, the channel is open, and no other
-  dolphin has that thing or fork. It replaces that dolphin's earlier order, and nobody else's. Each
-  dolphin's last order is carried out that week, though a pinch may miss, and none lasts longer.
-- When a line's orders are obeyed, a dolphin that was told to fish, on that line or earlier in the
-  week, stays fishing until an order names it or the week has been played.
-- The dolphin that's chosen for an unnamed order is free, or already has that thing to see to.
-  Choosing one fails only if the pod is hungry or nobody is free, and in a hungry week always for
-  hunger.
+- Each thing has exactly one place, and a tree holds at most one at each height. In a week, a thing
+  that nobody has an order for stays put, unless it's an old stash that the water has risen above.
+  Between floods, the hoard and the stashes stay where they are, and what was adrift goes back to
+  the camp.
+- During a flood, an order is accepted exactly when its dolphin isn't in a pond, the pod isn't hungry
+  (fishing is always fine), the thing is in the right place, the spot in the tree is free, the channel
+  is open, and no other dolphin has that thing or spot.
+- An order replaces that dolphin's earlier one, and nobody else's. Each dolphin's last order is
+  carried out that week, though a pinch may miss, and none lasts longer.
+- A dolphin that's told to fish stays fishing until an order names it or the week has been played.
+- An order that names nobody goes to a dolphin that's free, or already has that thing to see to.
+  Choosing one fails only if nobody is free or the pod is hungry. In a hungry week, the reason is
+  always the hunger.
 - Odds of "n in 10" come true on exactly n faces of a ten-sided die: for the river's rise, a channel's
-  closing, a stranding and a pinch. Each week is played on a new draw of dice, with one for each raider.
-- Busier ants always mean better odds of a rise, and louder thunder never means worse. Every flood
-  reaches 5 m. Once it turns, it falls 1 m, then 2 m, and then the forest is dry.
-- A channel closes only in a week when the river has a warning for it. A dolphin is stranded only if
-  it was sent to the tree behind such a channel. A new flood opens the channels and frees the pod.
-- Of the stashes that nobody fetches, a rise takes exactly those that the rules had marked as loose.
-- A stash's own glee is more higher up the same tree, and a year's sulks never cost earlier years'
-  glee, with or without a prize.
-- A flood keeps the prediction of his latest theory when it began. The prize is half of what all the
-  stashes earn, rounded down, if that prediction is judged true, and nothing otherwise. Once one has
-  paid, every later flood has a later one. The judging itself is only tested.
-- Whatever the dice do, a week leaves exactly the fresh wedges that were worked out from its orders,
-  so the prediction is then judged as the plan foresaw.
+  closing, a stranding and a pinch. That the dice are fair, and rolled afresh for each week and each
+  raider, is only tested.
+- In the table of odds, busier ants always mean a better chance of a rise, and louder thunder never
+  means a worse one. That the river takes its odds from the right row is only tested.
+- Every flood reaches 5 m. Once it turns, it falls 1 m, then 2 m, and then the forest is dry.
+- A channel closes only in a week that has a warning for it, though `wait` and `leave` don't stop for
+  one. A dolphin is stranded only if it was sent to the tree behind such a channel. A new flood opens
+  the channels and frees the pod.
+- Of the stashes that nobody fetches, a rise takes exactly those that were marked as loose that week.
+- All else being equal, a stash earns more glee the higher it is in its tree.
+- A year's sulks never cost earlier years' glee. How much they take from that year's stashes and
+  prize is only tested.
+- Each flood's prediction comes from Sir Ambrose's latest theory when that flood began. If it's judged
+  true, the prize is half of what all the stashes earn, rounded down, and otherwise nothing. No
+  prediction pays twice. The judging itself is only tested.
+- Whatever the dice do, a week leaves exactly the fresh wedges that were planned, so luck can't change
+  whether that week's orders prove him right.
 - Waiting leaves the whole game, dice included, where playing each of those weeks in turn would. It
   goes on until the water is high enough or falling, and plays no week after that. It's turned down
-  exactly when that's already so, or the forest is dry. Reading the height is only tested.
+  exactly when that's already so, or the forest is dry.
 - A line that's refused leaves the game as it was, and time only passes on a line that's read as
   having `go`, `wait` or `leave` in it.
 

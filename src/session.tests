@@ -80,6 +80,42 @@ test "Rosa is asked first for a fetch" {
   ]
 }
 
+fn loose_lines(screen: [Text]) -> List<Text> { screen.filter(line => line.starts_with("Loose: ")) }
+
+test "a fetch isn't urged at 8 in 10 of a pond" {
+  said = replies(3, ["pinch kettle, go", "wait 7", "wedge kettle kapok, leave", "go", "wait 7"])
+  expect loose_lines(said[4])
+    == ["Loose: A rise would take the kettle, but fetching it risks a pond."]
+}
+
+test "a fetch from the fig is urged, though both channels have a warning" {
+  wedges = "wedge kettle fig, wedge boots rubber, leave"
+  said = replies(3, ["pinch kettle, pinch boots, go", "wait 7", wedges, "go", "wait 7"])
+  expect loose_lines(said[4]) == [
+    "Loose: Fetch the kettle now, before the river climbs past.",
+    "Loose: A rise would take the boots, but fetching it risks a pond.",
+  ]
+}
+
+test "only its own channel's warning makes a fetch risky, and it's still allowed" {
+  said = replies(2, [
+    "pinch kettle, pinch boots, go",
+    "wait 5",
+    "wedge kettle kapok, wedge boots rubber, leave",
+    "go",
+    "wait 5",
+    "fetch kettle, fetch boots",
+  ])
+
+  expect loose_lines(said[4]) == [
+    "Loose: A rise would take the kettle, but fetching it risks a pond.",
+    "Loose: Fetch the boots now, before the river climbs past.",
+  ]
+
+  expect said[5].filter(line => line.contains(" fetches "))
+    == ["Pipa fetches the boots", "Rosa fetches the kettle - 1 in 10 of a pond, costing 10%"]
+}
+
 test "Bolha keeps fishing while another dolphin is free to wedge" {
   wedges = "wedge kettle fig, wedge helmet rubber, wedge boots kapok"
   expect replies(3, ["p ket, p um, p hel, p boots, go", wedges])[1] == [

@@ -191,15 +191,34 @@ fn Notebook.check_week(self, screen: Page) {
   }
 }
 
-// The screen urges the rescue of a loose stash exactly when the game would take that order.
-fn check_advice(screen: Page, game: Game) {
-  for line in entries(screen).filter(line => line.starts_with("Loose: ")) {
-    item =
-      Loot.all.first_where(item => line.contains(" {item.name} ")) else panic("no thing in: {line}")
-    var trial = copy game
-    was_taken = not respond(edit trial, "fetch {item.name}").was_refused
-    expect line.starts_with("Loose: Fetch ") == was_taken
+// The screen names each stash that a rise would take, and no other.
+fn Notebook.check_advice(self, screen: Page, game: Game) {
+  next_level = number_after(screen.text(), "that it climbs to ")
+  var advice = List<Text>()
+  for item in Loot.all {
+    :wedged(stash) = @places[Int(item)] else continue
+    if stash.is_old and next_level is some(level) and stash.height < level {
+      advice.push("Loose: {sound_advice(item, stash.tree, screen, game)}")
+    }
   }
+
+  expect entries(screen).filter(line => line.starts_with("Loose: ")) == advice
+}
+
+// Tries the fetch on a copy of the game. It's to be urged if the order is taken and its tree has no
+// warning, and then obeying has to strand nobody.
+fn sound_advice(item: Loot, tree: Tree, screen: Page, game: Game) -> Text {
+  var trial = copy game
+  if respond(edit trial, "fetch {item.name}, go").was_refused {
+    return "A rise would sweep the {item.name} away before anyone could reach."
+  }
+
+  if entries(screen).any(line => line.contains("closes this week, on anyone at the {tree.name}.")) {
+    return "A rise would take the {item.name}, but fetching it risks a pond."
+  }
+
+  expect trial.season.sulkers() == game.season.sulkers()
+  "Fetch the {item.name} now, before the river climbs past."
 }
 
 // A dry season ends with a line for each stash, any prize and each sulker, and then their sum.
@@ -397,7 +416,7 @@ test "all that a whole game prints agrees with a notebook kept from it" (seed: I
     book.begin_flood()
     while water_level(screen) > 0 {
       book.check_week(screen)
-      check_advice(screen, game)
+      book.check_advice(screen, game)
       book.give_orders(edit game, edit rng)
       plan = respond(edit game, "").page
       book.follow_plan(screen, plan)

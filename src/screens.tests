@@ -138,6 +138,33 @@ test "an old triumph at the waterline is pointed out" {
   expect page.lines.last() == "Loose:   Fetch the kettle now, before the river climbs past."
 }
 
+test "under any signs, a fetch is urged exactly when no roll would strand the dolphin" {
+  ants = each(Ants.stampeding, Ants.marching, Ants.dithering, Ants.descending)
+  var book = stores([:kettle])
+  book.wedge(:kettle, each(ledger.Tree.all), water_at(5), false)
+  book.begin_flood(2)
+  now = Season.new(water_showing(5, ants, each(Thunder.all)), book)
+
+  var can_strand = false
+  for current in 0..10 {
+    var trial = copy now
+    trial.assign(:rosa, :fetch(:kettle))
+    _ = trial.play_week(season.Luck {
+      ..lucky,
+      weather: river.Weather { ..lucky.weather, current },
+    })
+
+    if trial.pond(:rosa) is not none { can_strand = true }
+  }
+
+  expect printed((edit page) => belongings(edit page, now)).last()
+    == if can_strand {
+      "Loose: A rise would take the kettle, but fetching it risks a pond."
+    } else {
+      "Loose: Fetch the kettle now, before the river climbs past."
+    }
+}
+
 test "a pod that's too hungry to fetch isn't told to" {
   var now = second_season_at(3)
   for _ in 0..2 {

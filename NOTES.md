@@ -25,6 +25,8 @@
 12. A year's sulks never cost earlier years' glee.
 13. Waiting leaves the game exactly where saying `go` for each of those weeks would have.
 14. Once the water is as high as I asked, or is falling, waiting plays no further week.
+15. The screen only urges a fetch that the pod can make with no risk of a pond, and it names every
+    stash that a rise would take.
 
 ## Other rules that a player would notice
 The game's `help` and `pod` give the rules for glee, predictions, fish, ponds and each dolphin.
@@ -37,7 +39,8 @@ Besides those:
   was wedged.
 - The river climbs 1 m a week, or 2 m after booming thunder. So it can skip an old stash's height,
   and then that stash can't be fetched. The week's screen names each old stash that a rise would
-  take, unless the river has no chance of rising. It only urges a fetch that the pod can make.
+  take, unless the river has no chance of rising. If the pod can fetch it, but its tree's channel has
+  a WARNING at any odds, the line says that fetching it risks a pond. The fetch is still allowed.
 - Heights are compared within one tree, and the deeper trees multiply the glee. So a kettle 5 m up
   the kapok earns more than one 8 m up the fig.
 - Once the river turns it never climbs again. It falls 1 m, then 2 m, and then the forest is dry.

@@ -73,7 +73,8 @@ orders, weeks of play or height to wait for, are only tested.
   odds say. That later floods tend to be bigger.
 - That the screens print those signs, odds, warnings, loose stashes and places. There are examples of
   each, and src/reader.tests plays whole games and holds the screens to a notebook kept from them.
-  It also checks that a rescue they urge is allowed, and that a hunger they threaten comes.
+  It also checks that they name every stash that a rise would take, that a fetch they urge is allowed
+  and risks no pond, and that a hunger they threaten comes.
 - What a wait prints: each week's news, the warning of a channel that closes on the way, and the last
   screen. In whole games it's held to a player who reads each screen and says `go`.
 - That the diary has the right heights and leaves nothing out.

@@ -333,7 +333,10 @@ fn Notebook.follow_news(edit self, news: Str, screen: Page, plan: Page) {
     expect screen.text().contains("{name}: WARNING")
     @shut.push(name)
   } else if words is ["The", "river", "floats", "the", name, ..] {
-    expect entries(screen).any(line => line.starts_with("Loose: ") and line.contains(" {name} "))
+    expect entries(screen).any(line => {
+      line.starts_with("Loose: ") and line.replace(",", "").contains(" {name} ")
+    })
+
     @places[Int(Loot.from_name(name) else panic("no {name}"))] = :adrift
   } else if Dolphin.from_name(words[0].lower_ascii()) is some(dolphin) {
     doing = after(plan, "{dolphin.title} ") else ""

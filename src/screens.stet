@@ -114,12 +114,18 @@ fn belongings(edit page: Page, now: Season) {
   if not hoard.is_empty() { page.entry("Hoard:   ", hoard.join(" ")) }
 
   for item in Loot.all {
-    if not now.would_float(item) { continue }
-    if Dolphin.all.any(dolphin => now.refusal(dolphin, :fetch(item)) is none) {
-      page.entry("Loose:   ", "Fetch the {item.name} now, before the river climbs past.")
-    } else {
-      page.entry("Loose:   ", "A rise would sweep the {item.name} away before anyone could reach.")
-    }
+    if now.would_float(item) { page.entry("Loose:   ", advice(now, item)) }
+  }
+}
+
+// What to say of a stash that a rise would take.
+fn advice(now: Season, item: Loot) -> Text {
+  if not Dolphin.all.any(dolphin => now.refusal(dolphin, :fetch(item)) is none) {
+    "A rise would sweep the {item.name} away before anyone could reach."
+  } else if now.risk(:fetch(item)) is not none {
+    "A rise would take the {item.name}, but fetching it risks a pond."
+  } else {
+    "Fetch the {item.name} now, before the river climbs past."
   }
 }
 

@@ -135,7 +135,7 @@ test "a short supper in a flood's last week isn't said to cost a week" {
 test "an old triumph at the waterline is pointed out" {
   var page = Page.new()
   belongings(edit page, second_season_at(5))
-  expect page.lines.last() == "Loose:   Fetch the kettle now, before the river climbs past."
+  expect page.lines.last() == "Loose:   A rise would take the kettle, but fetching it risks a pond."
 }
 
 test "under any signs, a fetch is urged exactly when no roll would strand the dolphin" {

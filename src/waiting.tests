@@ -35,11 +35,28 @@ test "there's nothing to wait for in water that's high enough, falling or gone" 
   expect game.season == was
 }
 
-test "a river with no chance of rising can still be waited on, for the week when it turns" {
+test "there's nothing to wait for at a certain crest, though 'go' still plays it" {
   var game = game_after(8, ["wait 14"])
   expect game.season.river.chance_of_rise() == 0
-  expect news_and_title(respond(edit game, "wait 15").page)
+  expect respond(edit game, "wait 15").page.lines == ["There's nothing to wait for."]
+  expect respond(edit game, "pinch kettle, wait 15").page.lines
+    == ["There's nothing to wait for.", "Nothing on that line was done."]
+
+  expect news_and_title(respond(edit game, "go").page)
     == ["- The Sleeve closes.", "- The Needle closes.", "Flood 1 of 7, week 10: water at 13 m"]
+}
+
+test "a wait stops at a certain crest, in time to wedge there" {
+  var game = Game.new(8)
+  screen = respond(edit game, "pinch boots, wait 15").page
+  expect news_and_title(screen) == [
+    "- Pipa pinches the boots, and leaves a wet leaf as a receipt.",
+    "Flood 1 of 7, week 9: water at 14 m",
+  ]
+
+  expect entries(screen).has("River: 0 in 10 that it climbs. This is the crest.")
+  expect entries(respond(edit game, "wedge boots kapok").page)[3]
+    == "Rosa wedges the boots in the kapok, for 588 glee - 9 in 10 of a pond, costing 10%"
 }
 
 // The Needle had a warning in week 5 too, and so did the Sleeve in week 6, but those came to

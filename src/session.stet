@@ -89,6 +89,11 @@ fn obey(edit game: Game, orders: [Command]) -> Reply {
     }
   }
 
+  // A wait never spends a week on water that can't come.
+  claim before Game.play_week(playing) {
+    if orders.last() is some(:wait(_)) { playing.season.river.chance_of_rise() > 0 }
+  }
+
   var page = Page.new()
   for at, command in orders {
     invariant if not orders[..at].any(done => takes_time(done)) {

@@ -343,9 +343,9 @@ fn likely_line(game: Game, edit rng: random.Rng) -> Text {
   lines[rng.below(lines.size)]
 }
 
-// The height of the water on this screen, unless it's falling or gone.
+// The height of the water on this screen, if the screen gives it any chance of climbing.
 fn rising_level(screen: Page) -> Int? {
-  if screen.text().contains("Falling, from a crest") { return none }
+  if not screen.text().contains("in 10 that it climbs to ") { return none }
   (try (try screen.text().cut_text(": water at ").1).words().first()).to_int()
 }
 

@@ -24,7 +24,8 @@
     orders would prove him right, it's true once that week is played, whatever the dice do.
 12. A year's sulks never cost earlier years' glee.
 13. Waiting leaves the game exactly where saying `go` for each of those weeks would have.
-14. Once the water is as high as I asked, or is falling, waiting plays no further week.
+14. Waiting never plays a week in which the water is as high as I asked, or the river has no chance
+    of climbing.
 15. The screen only urges a fetch that the pod can make with no risk of a pond, and it names every
     stash that a rise would take.
 
@@ -84,10 +85,10 @@ Besides those:
   to `p`, `w`, `f`, `g`, `l` and `?`, so Pipa needs at least `pi`. The words `the`, `in`, `into` and
   `up` are skipped, so the theodolite is `th` or `theo`, and never `the`.
 - `wait HEIGHT` plays the week on its orders, and then the pod fishes until the water is at HEIGHT or
-  higher, or has begun to fall. It prints each week's news, and then the screen where it stops. It
-  doesn't stop for a warning or a loose stash.
+  higher, or has no chance of climbing. It prints each week's news, and then the screen where it
+  stops. It doesn't stop for a warning or a loose stash.
 - HEIGHT is 1 to 15, in digits with no sign, and may have leading zeros. If the water is already that
-  high, the river is falling or the forest is dry, the line is refused with "There's nothing to wait
-  for." A river with no chance of rising isn't falling yet, so a wait then plays one week.
+  high, is at a certain crest ("0 in 10 that it climbs") or is falling, or the forest is dry, the
+  line is refused with "There's nothing to wait for."
 - `go`, `wait`, `leave` and `quit` have to be last on their line, so nobody is sent into a week unseen.
 - The end of the input quits. Nothing is saved.

@@ -18,7 +18,7 @@ Each theory predicts what he'll find next year, and proving him right earns half
 
 Type orders, and then `go` to play the week. Anyone without an order fishes. An order that names no
 dolphin goes to one that's free, and `rosa fish` keeps Rosa out of that for the week. `wait 7` plays
-the week, and then fishes until the water is at 7 m or has begun to fall. `help` gives the rules. On
+the week, and then fishes until the water is at 7 m or can't climb. `help` gives the rules. On
 river 3, these lines get you a first diary entry, though a bolder pod would wait for more water:
 
     pinch kettle, go
@@ -63,8 +63,8 @@ orders, weeks of play or height to wait for, are only tested.
 - Whatever the dice do, a week leaves exactly the fresh wedges that were planned, so luck can't change
   whether that week's orders prove him right.
 - Waiting leaves the whole game, dice included, where playing each of those weeks in turn would. It
-  goes on until the water is high enough or falling, and plays no week after that. It's turned down
-  exactly when that's already so, or the forest is dry.
+  goes on until the water is high enough or has no chance of climbing, and plays no week after that.
+  It's turned down exactly when that's already so, or the forest is dry.
 - A line that's refused leaves the game as it was, and time only passes on a line that's read as
   having `go`, `wait` or `leave` in it.
 

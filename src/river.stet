@@ -122,7 +122,7 @@ pub fn River.chance_of_rise(self) -> Tenths {
 }
 
 pub fn River.is_rising_toward(self, height: Height) -> Bool {
-  @stage is :rising(_) and @level < height
+  @chance_of_rise() > 0 and @level < height
 }
 
 pub fn River.is_open(self, channel: Channel) -> Bool { not @closed[Int(channel)] }

@@ -175,9 +175,9 @@ fn play_week(edit page: Page, edit game: Game) {
   for event in game.play_week() { page.entry("  - ", narration.event(event, turn)) }
 }
 
-// The water is as high as was asked, or it's falling or gone.
+// The water is as high as was asked, or it's at a certain crest, falling or gone.
 spec fn is_done_waiting(game: Game, height: Height) -> Bool {
-  game.season.river.level >= height or game.season.river.stage is :turned | :draining | :dry
+  game.season.river.level >= height or game.season.river.chance_of_rise() == 0
 }
 
 // Only the claims use this. It's what `go` does to a game that isn't dry.

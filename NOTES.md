@@ -28,6 +28,8 @@
     of climbing.
 15. The screen only urges a fetch that the pod can make with no risk of a pond, and it names every
     stash that a rise would take.
+16. A start that fits just one thing in my ledger always means that thing, unless it's one of the
+    skipped words, such as `the`.
 
 ## Other rules that a player would notice
 The game's `help` and `pod` give the rules for glee, predictions, fish, ponds and each dolphin.
@@ -84,6 +86,9 @@ Besides those:
 - Things, trees and dolphins can be shortened to any start that fits just one. Commands shorten only
   to `p`, `w`, `f`, `g`, `l` and `?`, so Pipa needs at least `pi`. The words `the`, `in`, `into` and
   `up` are skipped, so the theodolite is `th` or `theo`, and never `the`.
+- A thing's name is matched first among those that `ledger` lists now, wherever they are. If several
+  fit, the refusal names only those, in the ledger's order. If none does, a word that fits just one
+  thing yet to arrive means that thing, and any other gets "The expedition owns nothing called" it.
 - `wait HEIGHT` plays the week on its orders, and then the pod fishes until the water is at HEIGHT or
   higher, or has no chance of climbing. It prints each week's news, and then the screen where it
   stops. It doesn't stop for a warning or a loose stash.

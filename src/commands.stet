@@ -1,5 +1,5 @@
-// Turns a typed line into commands. It knows the game's words, but nothing of its state.
-import ./ledger { Tree }
+// Turns a typed line into commands. Of the game's state, it only asks which things have arrived.
+import ./ledger { Ledger, Tree }
 import ./loot { Loot }
 import ./pod { Dolphin, Task }
 import ./river { Height }
@@ -44,7 +44,7 @@ const filler: List<Text> = ["the", "in", "into", "up"]
 
 pub fn Command.ends_the_line(self) -> Bool { self is :go | :wait(_) | :leave | :quit }
 
-pub fn parse(line: Str) -> List<Command> {
+pub fn parse(line: Str, book: Ledger) -> List<Command> {
   // Nothing can be ordered for a week whose warnings haven't been shown yet.
   claim if succeeds {
     every at in 0..result.size - 1 { not result[at].ends_the_line() }
@@ -55,7 +55,7 @@ pub fn parse(line: Str) -> List<Command> {
     words = phrase.words().filter(word => not filler.any(each => each == word))
     if words.is_empty() { continue }
     if commands.last() is some(last) and last.ends_the_line() { fail Mistake.not_last }
-    commands.push(parse_phrase(words))
+    commands.push(parse_phrase(words, book))
   }
 
   commands
@@ -65,23 +65,24 @@ fn find_verb(word: Str) -> Verb? {
   Verb.all.first_where(verb => verb.name == word or verb.short == word)
 }
 
-fn parse_phrase(words: [Str]) -> Command {
+fn parse_phrase(words: [Str], book: Ledger) -> Command {
   require not words.is_empty()
 
-  if find_verb(words[0]) is some(verb) { return parse_verb(none, verb, words[1..]) }
+  if find_verb(words[0]) is some(verb) { return parse_verb(none, verb, words[1..], book) }
   dolphin =
     complete(words[0], Dolphin.all, each => each.name) else fail Mistake.unknown_word(words[0])
   word = words.get(1) else fail Mistake.usage("{dolphin.name} fish, pinch, wedge or fetch")
   verb = find_verb(word) else fail Mistake.unknown_word(word)
-  parse_verb(dolphin, verb, words[2..])
+  parse_verb(dolphin, verb, words[2..], book)
 }
 
-fn parse_verb(dolphin: Dolphin?, verb: Verb, rest: [Str]) -> Command {
+fn parse_verb(dolphin: Dolphin?, verb: Verb, rest: [Str], book: Ledger) -> Command {
   is_bare = dolphin is none and rest.is_empty()
   match verb {
-    :pinch if rest is [item] => :order(dolphin, :pinch(parse_item(item)))
-    :wedge if rest is [item, tree] => :order(dolphin, :wedge(parse_item(item), parse_tree(tree)))
-    :fetch if rest is [item] => :order(dolphin, :fetch(parse_item(item)))
+    :pinch if rest is [item] => :order(dolphin, :pinch(parse_item(item, book)))
+    :wedge if rest is [item, tree] =>
+      :order(dolphin, :wedge(parse_item(item, book), parse_tree(tree)))
+    :fetch if rest is [item] => :order(dolphin, :fetch(parse_item(item, book)))
     :fish if dolphin is not none and rest.is_empty() => :order(dolphin, :fish)
     :go if is_bare => :go
     :wait if dolphin is none and rest is [word] and parse_height(word) is some(height) =>
@@ -96,8 +97,14 @@ fn parse_verb(dolphin: Dolphin?, verb: Verb, rest: [Str]) -> Command {
   }
 }
 
-fn parse_item(word: Str) -> Loot {
-  complete(word, Loot.all, item => item.name) else fail Mistake.unknown_item(word)
+fn parse_item(word: Str, book: Ledger) -> Loot {
+  arrived = Loot.all.filter(item => book.place(item) != :england)
+  if complete(word, arrived, item => item.name) is some(item) { return item }
+
+  // A thing that's yet to arrive can be named, but is never offered as a choice.
+  [awaited] = book.items_at(:england).filter(item => item.name.starts_with(word))
+    else fail Mistake.unknown_item(word)
+  awaited
 }
 
 fn parse_tree(word: Str) -> Tree {

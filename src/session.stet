@@ -49,11 +49,12 @@ pub fn respond(edit game: Game, line: Str) -> Reply {
 
   // Time only passes on a line that's understood from end to end, and that asks for it.
   claim is_same_week(old game, game)
-    or (commands.parse(line) returns orders and orders.any(command => takes_time(command)))
+    or (commands.parse(line, (old game).season.ledger) returns orders
+      and orders.any(command => takes_time(command)))
 
   // The line is tried on a copy, so that a slip late in it doesn't leave half a plan.
   var draft = game
-  reply = obey(edit draft, commands.parse(line)) catch e {
+  reply = obey(edit draft, commands.parse(line, game.season.ledger)) catch e {
     var page = Page.new()
     page.say(match e {
       Mistake(slip) => narration.mistake(slip)

@@ -4,6 +4,7 @@ Lead four pink river dolphins through seven floods. Pinch things from Sir Ambros
 expedition, wedge them in the trees at high water, and get out before the channels close. When the
 forest drains, read his diary as he finds his kettle overhead and revises his theory of kettles.
 Each theory predicts what he'll find next year, and proving him right earns half as much glee again.
+A flood may be too short for his prediction: a survey takes seven heights, and some floods have fewer.
 
      7 m      |                   |                   |-(kettle)
      6 m      |                   |                   |

@@ -73,7 +73,8 @@ pub fn help(edit page: Page) {
       forest drains, on that flood's fresh wedges, so an old stash only counts if you fetch it and
       wedge it again. His counts are minimums, other stashes spoil nothing, and Tuca's flourish
       adds no star here. Prove him right, and the prize is half of what all the stashes earn that
-      year, old ones included. If he's wrong, you lose nothing.
+      year, old ones included. If he's wrong, you lose nothing. A flood may be too short for his
+      prediction.
       """,
   )
   page.entry(

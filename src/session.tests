@@ -276,6 +276,10 @@ test "'help' says what counts toward a prediction, and what the prize is" {
   expect words.contains("the prize is half of what all the stashes earn that year")
 }
 
+test "'help' warns that a prediction may be impossible" {
+  expect replies(1, ["help"])[0].join(" ").contains("A flood may be too short for his prediction.")
+}
+
 test "'leave' plays the same weeks as 'go', with each one's water, warnings and news" (seed: Int) {
   var patient = Game.new(seed), hasty = Game.new(seed), expected = List<Text>()
   var screen = respond(edit patient, "pinch kettle, go").page

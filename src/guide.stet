@@ -94,6 +94,13 @@ pub fn help(edit page: Page) {
       """,
   )
   page.entry(
+    "Waiting: ",
+    """
+      A wait stops for neither a loose stash nor a warning. It does stop when the river has no chance
+      of climbing.
+      """,
+  )
+  page.entry(
     "Fish:    ",
     """
       The larder holds {season.full_larder}, and fishing is poor from {season.scattering_height} m

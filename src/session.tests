@@ -261,6 +261,12 @@ test "'help' lists 'wait'" {
     .has("wait HEIGHT play the week, and fish until the water's there or falls")
 }
 
+test "'help' says what a wait stops for" {
+  words = replies(1, ["help"])[0].join(" ")
+  expect words.contains("A wait stops for neither a loose stash nor a warning.")
+  expect words.contains("It does stop when the river has no chance of climbing.")
+}
+
 test "'help' warns that a rise of 2 m can skip a stash" {
   expect replies(1, ["help"])[0]
     .join(" ")

@@ -146,6 +146,12 @@ test "an old stash floats during a wait, and no wait starts the rains" {
     == "kettle*** adrift, and can't be pinched again this year"
 }
 
+test "a wait doesn't stop for a stash that could have been fetched" {
+  var game = game_after(3, ["pinch kettle, go", "go", "go", "wedge kettle kapok", "leave", "go"])
+  expect news_and_title(respond(edit game, "wait 7").page)[0]
+    == "- The river floats the kettle loose, and off toward the camp."
+}
+
 test "orders from earlier lines are played, and the hunger that they bring is waited out" {
   var game = game_after(3, [
     "pinch kettle, pinch umbrella, pinch helmet, pinch boots, go",

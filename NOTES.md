@@ -1,10 +1,7 @@
 # Notes
 
 ## Open questions about the spec
-- May a channel close unwarned while I `wait`? The ticket gives the weeks in between no line of their
-  own, but the spec and rule 4 say that a channel always gives warning. The rule wins, just where they
-  clash: if a channel closes in such a week, its WARNING is printed before that week's news. Every
-  other warning in those weeks is left out.
+None.
 
 ## Rules that must always hold
 1. I can only wedge a thing, or fetch it back, at the height where the water stands this week.
@@ -13,8 +10,9 @@
 4. A channel never closes without a warning that week, and a dolphin is only stranded if I sent it
    through a channel that had one.
 5. A triumph stays up until I fetch it, or a later flood rises above it.
-6. In any one tree, a higher hiding place earns a stash more glee of its own. The prize for proving
-   him right is separate, and low wedges may win it.
+6. In any one tree, a higher hiding place earns a stash more glee of its own, all else being equal.
+   Who does the wedging may outweigh it. The prize for proving him right is separate, and low wedges
+   may win it.
 7. A line that the game refuses changes nothing, so a typing mistake never costs me a week.
 8. A dolphin that I told to fish does nothing else that week, unless I give it another order by name.
 9. An order that names nobody is never refused for want of a dolphin while one is free.
@@ -30,6 +28,8 @@
     stash that a rise would take.
 16. A start that fits just one thing in my ledger always means that thing, unless it's one of the
     skipped words, such as `the`.
+17. In a week that a wait doesn't show, a channel that closes has its WARNING printed before that
+    week's news, and other warnings are left out.
 
 ## Other rules that a player would notice
 The game's `help` and `pod` give the rules for glee, predictions, fish, ponds and each dolphin.
@@ -95,5 +95,6 @@ Besides those:
 - HEIGHT is 1 to 15, in digits with no sign, and may have leading zeros. If the water is already that
   high, is at a certain crest ("0 in 10 that it climbs") or is falling, or the forest is dry, the
   line is refused with "There's nothing to wait for."
+- In a dry season, `leave` starts the next flood, as `go` does.
 - `go`, `wait`, `leave` and `quit` have to be last on their line, so nobody is sent into a week unseen.
 - The end of the input quits. Nothing is saved.

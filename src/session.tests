@@ -304,6 +304,10 @@ test "'leave' plays the same weeks as 'go', with each one's water, warnings and 
   expect (hasty.season, hasty.glee) == (patient.season, patient.glee)
 }
 
+test "in a dry season, 'leave' starts the next flood as 'go' does" (seed: Int) {
+  expect replies(seed, ["leave", "leave", "go"]) == replies(seed, ["leave", "go", "go"])
+}
+
 test "an empty line shows the plan, and takes no time" {
   var game = Game.new(1)
   expect respond(edit game, "").page.lines[0] == "  Bolha fishes, for 3"

@@ -200,11 +200,14 @@ test "a whole game meets all six predictions, and five prizes don't make a Law o
     tuca wedge cornet fig, pipa pinch harmonium, rosa pinch ladder, go
     """
 
-  var game = Game.new(1661), dry_seasons = List<Text>()
+  var game = Game.new(1661), dry_seasons = List<Text>(), risky = List<Text>()
   for line in orders.lines() {
     words = play(edit game, [line])
     if game.is_dry() { dry_seasons.push(words) }
+    if words.cut_text("A rise would take the ").1 is some(rest) { risky.push(rest.cut(',').0) }
   }
+
+  expect risky == ["helmet", "kettle", "kettle", "umbrella"]
 
   expected: List<(Text, Text)> = [
     ("Found my kettle", "321 glee this year, and 321 in all"),

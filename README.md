@@ -66,6 +66,8 @@ orders, weeks of play or height to wait for, are only tested.
 - Waiting leaves the whole game, dice included, where playing each of those weeks in turn would. It
   goes on until the water is high enough or has no chance of climbing, and plays no week after that.
   It's turned down exactly when that's already so, or the forest is dry.
+- A word that's read as a thing's name, and fits just one thing that has arrived, means that thing.
+  That `ledger` lists just those things, and the answer to any other word, are only tested.
 - A line that's refused leaves the game as it was, and time only passes on a line that's read as
   having `go`, `wait` or `leave` in it.
 

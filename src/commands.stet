@@ -97,8 +97,24 @@ fn parse_verb(dolphin: Dolphin?, verb: Verb, rest: [Str], book: Ledger) -> Comma
   }
 }
 
+spec fn fits_in_ledger(word: Str, item: Loot, book: Ledger) -> Bool {
+  book.place(item) != :england and item.name.starts_with(word)
+}
+
+proof fn arrivals_that_fit(word: Str, items: [Loot], book: Ledger) {
+  spec arrived = items.filter(item => book.place(item) != :england)
+  claim arrived.filter(item => item.name.starts_with(word))
+    == items.filter(item => fits_in_ledger(word, item, book))
+}
+
 fn parse_item(word: Str, book: Ledger) -> Loot {
+  // A start that fits just one thing in the ledger always means that thing.
+  claim if Loot.all.count(item => fits_in_ledger(word, item, book)) == 1 {
+    succeeds and fits_in_ledger(word, result, book)
+  }
+
   arrived = Loot.all.filter(item => book.place(item) != :england)
+  proof arrivals_that_fit(word, Loot.all, book)
   if complete(word, arrived, item => item.name) is some(item) { return item }
 
   // A thing that's yet to arrive can be named, but is never offered as a choice.

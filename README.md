@@ -86,7 +86,7 @@ orders, weeks of play or height to wait for, are only tested.
   diary's verdict and prediction, and the prize in the score to its notebook.
 - How a typed line is read, that a good one is obeyed, and who's asked first for an unnamed order.
   src/roster.tests plays whole games and holds each line to its own roster of who was told what.
-  src/names.tests does the same for a thing's short name, by what `ledger` lists.
+  src/names.tests plays whole games and holds short names to what `ledger` lists.
 - How the odds of a pinch or a closing are worked out, the fishing, and the sums of glee.
 - That a game ends after seven floods, fits 78 columns and doesn't crash. Its arithmetic and
   indexes are also checked at run time, as is that no week is played in a dry forest.

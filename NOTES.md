@@ -8,7 +8,8 @@ None.
 2. Every object is in exactly one place that I can look up. Nothing vanishes or turns up twice.
 3. When the game says "7 in 10", it happens on exactly seven of the ten faces of a fair die.
 4. A channel never closes without a warning that week, and a dolphin is only stranded if I sent it
-   through a channel that had one.
+   through a channel that had one. In a week that a wait doesn't show, a channel that closes has its
+   WARNING printed before that week's news, and other warnings are left out.
 5. A triumph stays up until I fetch it, or a later flood rises above it.
 6. In any one tree, a higher hiding place earns a stash more glee of its own, all else being equal.
    Who does the wedging may outweigh it. The prize for proving him right is separate, and low wedges
@@ -21,15 +22,21 @@ None.
 11. What the week's screen and the plan say about the prediction is true. If the plan says that my
     orders would prove him right, it's true once that week is played, whatever the dice do.
 12. A year's sulks never cost earlier years' glee.
-13. Waiting leaves the game exactly where saying `go` for each of those weeks would have.
-14. Waiting never plays a week in which the water is as high as I asked, or the river has no chance
-    of climbing.
-15. The screen only urges a fetch that the pod can make with no risk of a pond, and it names every
-    stash that a rise would take.
-16. A start that fits just one thing in my ledger always means that thing, unless it's one of the
-    skipped words, such as `the`.
-17. In a week that a wait doesn't show, a channel that closes has its WARNING printed before that
-    week's news, and other warnings are left out.
+13. A wait leaves the game exactly where saying `go` for each of its weeks would have. It stops just
+    when the water is as high as I asked or has no chance of climbing, and never plays such a week.
+    So if the water is already that high, is at a certain crest ("0 in 10 that it climbs") or is
+    falling, or the forest is dry, it's refused with "There's nothing to wait for." It doesn't stop
+    for a warning or a loose stash. It prints each week's news, and then the screen where it stops.
+14. The week's screen names every old stash that a rise would take, unless the river has no chance of
+    rising, and only urges a fetch that the pod can make with no risk of a pond. If the pod can fetch
+    it, but its tree's channel has a WARNING at any odds, the line says that fetching it risks a
+    pond. The fetch is still allowed.
+15. A start that fits just one tree, dolphin or thing in my ledger always means that one, wherever the
+    thing is, unless the word is skipped or read as a command. The words `the`, `in`, `into` and `up`
+    are skipped, so the theodolite is `th` or `theo`, and never `the`. Commands shorten only to `p`,
+    `w`, `f`, `g`, `l` and `?`, so Pipa needs at least `pi`. If several things in the ledger fit, the
+    refusal names only those, in the ledger's order. If none does, a word that fits just one thing
+    yet to arrive means that thing, and any other gets "The expedition owns nothing called" it.
 
 ## Other rules that a player would notice
 The game's `help` and `pod` give the rules for glee, predictions, fish, ponds and each dolphin.
@@ -41,9 +48,7 @@ Besides those:
 - Any later flood that rises above an old stash floats it, whatever the crest of the year when it
   was wedged.
 - The river climbs 1 m a week, or 2 m after booming thunder. So it can skip an old stash's height,
-  and then that stash can't be fetched. The week's screen names each old stash that a rise would
-  take, unless the river has no chance of rising. If the pod can fetch it, but its tree's channel has
-  a WARNING at any odds, the line says that fetching it risks a pond. The fetch is still allowed.
+  and then that stash can't be fetched.
 - Heights are compared within one tree, and the deeper trees multiply the glee. So a kettle 5 m up
   the kapok earns more than one 8 m up the fig.
 - Once the river turns it never climbs again. It falls 1 m, then 2 m, and then the forest is dry.
@@ -74,8 +79,7 @@ Besides those:
   the seventh ends with next year's prediction.
 - The ranks take 0, 1, 5,000, 10,000 and, for Law of Nature, 18,000 glee.
 - `rosa fish` is an order like any other. It replaces the one that she has, a later one that names her
-  replaces it, and it lapses when the week is played. The plan says "fishes as ordered", and the
-  catch is the same.
+  replaces it, and it lapses when the week is played. The plan says "fishes as ordered".
 - A dolphin is free if it has no order and isn't in a pond. An order that names no dolphin goes to
   whoever already has that thing to see to, and otherwise to the first who's free of:
   - for a pinch: Pipa, Rosa, Tuca, Bolha
@@ -83,18 +87,7 @@ Besides those:
   - for any other wedge, or a fetch: Rosa, Pipa, Tuca, Bolha
 - If that leaves nobody, the line is refused with "Nobody is free". In a hungry week, the refusal is
   that the pod is too hungry, whoever is free.
-- Things, trees and dolphins can be shortened to any start that fits just one. Commands shorten only
-  to `p`, `w`, `f`, `g`, `l` and `?`, so Pipa needs at least `pi`. The words `the`, `in`, `into` and
-  `up` are skipped, so the theodolite is `th` or `theo`, and never `the`.
-- A thing's name is matched first among those that `ledger` lists now, wherever they are. If several
-  fit, the refusal names only those, in the ledger's order. If none does, a word that fits just one
-  thing yet to arrive means that thing, and any other gets "The expedition owns nothing called" it.
-- `wait HEIGHT` plays the week on its orders, and then the pod fishes until the water is at HEIGHT or
-  higher, or has no chance of climbing. It prints each week's news, and then the screen where it
-  stops. It doesn't stop for a warning or a loose stash.
-- HEIGHT is 1 to 15, in digits with no sign, and may have leading zeros. If the water is already that
-  high, is at a certain crest ("0 in 10 that it climbs") or is falling, or the forest is dry, the
-  line is refused with "There's nothing to wait for."
+- A wait's HEIGHT is 1 to 15, in digits with no sign, and may have leading zeros.
 - In a dry season, `leave` starts the next flood, as `go` does.
 - `go`, `wait`, `leave` and `quit` have to be last on their line, so nobody is sent into a week unseen.
 - The end of the input quits. Nothing is saved.

@@ -5,15 +5,16 @@ import ./game { Game }
 import ./guide
 import ./narration
 import ./page { Page }
-import ./pod { Dolphin, Task }
+import ./pod { Dolphin }
 import ./river { Channel, Height }
+import ./roster
 import ./screens
-import ./season { Refusal, Season }
+import ./season { Refusal }
 
 pub data Reply { page: Page, was_refused: Bool = false, is_last: Bool = false }
 
 // The refusals that aren't about one dolphin's task.
-type Objection = nobody_is_free | forest_is_dry | nothing_to_wait_for
+pub type Objection = nobody_is_free | forest_is_dry | nothing_to_wait_for
 
 pub fn opening(game: Game, seed: Int) -> Page {
   var page = Page.new()
@@ -106,7 +107,7 @@ fn obey(edit game: Game, orders: [Command]) -> Reply {
     match command {
       :order(named, task) => {
         if game.is_dry() { fail Objection.forest_is_dry }
-        game.assign(named else volunteer(game.season, task), task)
+        game.assign(named else roster.volunteer(game.season, task), task)
       }
       :go | :leave if game.is_dry() => {
         game.next_flood()
@@ -137,38 +138,6 @@ fn obey(edit game: Game, orders: [Command]) -> Reply {
   if wants_plan and not game.is_dry() { screens.plan(edit page, game.season) }
   if orders.is_empty() and game.is_dry() { page.say("The pod waits in the river, giggling.") }
   Reply { page, is_last: game.is_over() }
-}
-
-// Who takes an order that names nobody. Bolha is asked last, since he's the best fisher, and Rosa
-// first if there may be a pond at the end of it.
-fn volunteer(now: Season, task: Task) -> Dolphin {
-  // Whoever it picks is free, or already has that thing to see to, and so wasn't told to fish.
-  claim if succeeds and task != :fish {
-    (now.order(result) is none and now.pond(result) is none)
-      or now.task(result).item() == task.item()
-  }
-
-  claim (fails Refusal(:too_hungry)) == now.is_hungry
-  claim if fails Refusal(_) { now.is_hungry }
-  claim if fails Objection(_) {
-    every dolphin: Dolphin {
-      now.order(dolphin) is not none or now.pond(dolphin) is not none
-    }
-  }
-
-  if now.is_hungry { fail Refusal.too_hungry }
-  if Dolphin.all.first_where(dolphin => now.task(dolphin).item() == task.item()) is some(busy) {
-    return busy
-  }
-
-  preferred: [Dolphin; pod.size] = match task {
-    :pinch(_) => [:pipa, :rosa, :tuca, :bolha]
-    :wedge(_, _) if now.risk(task) is none => [:tuca, :rosa, :pipa, :bolha]
-    else => [:rosa, :pipa, :tuca, :bolha]
-  }
-
-  preferred.first_where(dolphin => now.pond(dolphin) is none and now.order(dolphin) is none)
-    else fail Objection.nobody_is_free
 }
 
 fn play_week(edit page: Page, edit game: Game) {

@@ -1,8 +1,7 @@
 import random
 import ./ledger
 import ./loot
-import ./river { Ants }
-import ./fixtures { entries, season_at, second_season_at, unlucky, water_showing }
+import ./fixtures { entries }
 
 // What each of these lines prints, on a new game.
 fn replies(seed: Int, lines: [Text]) -> List<List<Text>> {
@@ -17,46 +16,6 @@ test "orders go to the best free dolphins, until none is left" {
   expect Dolphin.all.map(dolphin => game.season.task(dolphin))
     == [:pinch(:umbrella), :pinch(:kettle), :pinch(:boots), :pinch(:helmet)]
   expect respond(edit game, "p flag").page.text().starts_with("Nobody is free.")
-}
-
-test "Tuca wedges when it's safe, and Rosa when it isn't" {
-  var now = season_at(5, [:kettle, :boots])
-  expect volunteer(now, :wedge(:kettle, :rubber)) == :tuca
-  expect volunteer(now, :wedge(:kettle, :kapok)) == :rosa
-
-  now.assign(:rosa, :wedge(:kettle, :kapok))
-  expect volunteer(now, :wedge(:kettle, :fig)) == :rosa
-  _ = now.play_week(unlucky)
-  expect volunteer(now, :wedge(:boots, :rubber)) == :pipa
-}
-
-test "an unnamed order goes to the first free dolphin in its list, whoever else is busy" {
-  // At 5 m under muttering thunder, stampeding ants bring no warning, marching ones bring 1 in 10
-  // for the Needle, and descending ones bring a warning for both channels.
-  ants = each(Ants.stampeding, Ants.marching, Ants.descending)
-  thieves: List<Dolphin> = [:pipa, :rosa, :tuca, :bolha]
-  safe: List<Dolphin> = [:tuca, :rosa, :pipa, :bolha]
-  wary: List<Dolphin> = [:rosa, :pipa, :tuca, :bolha]
-  (task, asked) = each(
-    (Task.pinch(:marmalade), thieves),
-    (Task.wedge(:boots, :fig), safe),
-    (Task.wedge(:boots, :rubber), if ants == :descending { wary } else { safe }),
-    (Task.wedge(:boots, :kapok), if ants == :stampeding { safe } else { wary }),
-    (Task.fetch(:kettle), wary),
-  )
-
-  errands: [loot.Loot; 4] = [:umbrella, :helmet, :theodolite, :trousers]
-  for busy in 0..16 {
-    var now = Season.new(water_showing(5, ants, :muttering), second_season_at(1).ledger)
-    for at, dolphin in Dolphin.all {
-      if ((busy >> at) & 1) == 1 { now.assign(dolphin, :pinch(errands[at])) }
-    }
-
-    match asked.first_where(dolphin => ((busy >> Int(dolphin)) & 1) == 0) {
-      some(first) => expect volunteer(now, task) == first
-      none => expect volunteer(now, task) fails :nobody_is_free
-    }
-  }
 }
 
 test "a warning of 1 in 10 is enough to send Rosa in place of Tuca" {

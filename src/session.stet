@@ -6,10 +6,10 @@ import ./guide
 import ./narration
 import ./page { Page }
 import ./pod { Dolphin }
-import ./river { Channel, Height }
 import ./roster
 import ./screens
 import ./season { Refusal }
+import ./waiting
 
 pub data Reply { page: Page, was_refused: Bool = false, is_last: Bool = false }
 
@@ -114,13 +114,13 @@ fn obey(edit game: Game, orders: [Command]) -> Reply {
         screens.week(edit page, game)
       }
       :go | :leave => {
-        play_week(edit page, edit game)
-        if command == :leave { wait_for_dry_season(edit page, edit game) }
+        waiting.play_with_news(edit page, edit game)
+        if command == :leave { waiting.fish_until_dry(edit page, edit game) }
         show(edit page, game)
         if game.is_over() { ending.write(edit page, game.glee) }
       }
       :wait(height) => {
-        wait_for_water(edit page, edit game, height)
+        waiting.wait_for_water(edit page, edit game, height)
         screens.week(edit page, game)
       }
       :look => show(edit page, game)
@@ -138,77 +138,6 @@ fn obey(edit game: Game, orders: [Command]) -> Reply {
   if wants_plan and not game.is_dry() { screens.plan(edit page, game.season) }
   if orders.is_empty() and game.is_dry() { page.say("The pod waits in the river, giggling.") }
   Reply { page, is_last: game.is_over() }
-}
-
-fn play_week(edit page: Page, edit game: Game) {
-  turn = game.flood + game.season.week
-  for event in game.play_week() { page.entry("  - ", narration.event(event, turn)) }
-}
-
-// The water is as high as was asked, or it's at a certain crest, falling or gone.
-spec fn is_done_waiting(game: Game, height: Height) -> Bool {
-  game.season.river.level >= height or game.season.river.chance_of_rise() == 0
-}
-
-// Only the claims use this. It's what `go` does to a game that isn't dry.
-fn after_go(take game: Game) -> Game {
-  _ = game.play_week()
-  game
-}
-
-spec fn after_weeks(start: Game, weeks: Int) -> Game {
-  if weeks <= 0 { return start }
-  before = after_weeks(start, weeks - 1)
-  if before.is_dry() { before } else { after_go(before) }
-}
-
-fn wait_for_water(edit page: Page, edit game: Game, height: Height) {
-  // It plays until there's nothing to wait for, and not a week more.
-  claim fails == is_done_waiting(old game, height)
-  claim is_done_waiting(game, height)
-  claim before Game.play_week(playing) { not is_done_waiting(playing, height) }
-
-  // The whole game, dice included, is where saying `go` for each of those weeks would leave it.
-  claim identical(game, after_weeks(old game, game.season.week - (old game).season.week))
-
-  // A wait never runs on into the dry season, so there's always a week to show.
-  claim if succeeds { game.season.river.stage is :rising(_) | :turned }
-
-  if not game.season.river.is_rising_toward(height) { fail Objection.nothing_to_wait_for }
-  play_week(edit page, edit game)
-  while game.season.river.is_rising_toward(height) {
-    invariant game.season.river.stage is :rising(_) | :turned
-    invariant game.season.week > (old game).season.week
-    invariant identical(game, after_weeks(old game, game.season.week - (old game).season.week))
-
-    play_week_unseen(edit page, edit game)
-  }
-}
-
-// This week had no screen, and a channel never closes without a warning. So one that closes has its
-// warning printed ahead of the news, and the others keep quiet.
-fn play_week_unseen(edit page: Page, edit game: Game) {
-  proved require every dolphin: Dolphin { game.season.order(dolphin) is none }
-
-  before = game.season.river
-  var news = Page.new()
-  play_week(edit news, edit game)
-  closed = Channel.all.filter(channel => game.season.river.has_closed_since(before, channel))
-  screens.warnings(edit page, before, closed)
-  page.verbatim(news.lines)
-}
-
-// The skipped weeks aren't drawn, but their channels still give warning.
-fn wait_for_dry_season(edit page: Page, edit game: Game) {
-  proved require every dolphin: Dolphin { game.season.order(dolphin) is none }
-
-  while not game.is_dry() {
-    page.say(
-      "Week {game.season.week}: the pod fishes, with the water at {game.season.river.level} m."
-    )
-    screens.warnings(edit page, game.season.river)
-    play_week(edit page, edit game)
-  }
 }
 
 fn show(edit page: Page, game: Game) {

@@ -1,7 +1,5 @@
 // Games in which the player waits for the water.
 import ./fixtures { entries }
-import ./game { Game }
-import ./page { Page }
 import ./session { respond }
 
 // A new game, after these lines.

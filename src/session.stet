@@ -96,6 +96,8 @@ fn obey(edit game: Game, orders: [Command]) -> Reply {
     if orders.last() is some(:wait(_)) { playing.season.river.chance_of_rise() > 0 }
   }
 
+  if orders.is_empty() { return answer_empty_line(game) }
+
   var page = Page.new()
   for at, command in orders {
     invariant if not orders[..at].any(done => takes_time(done)) {
@@ -113,11 +115,14 @@ fn obey(edit game: Game, orders: [Command]) -> Reply {
         game.next_flood()
         screens.week(edit page, game)
       }
-      :go | :leave => {
+      :go => {
         waiting.play_with_news(edit page, edit game)
-        if command == :leave { waiting.fish_until_dry(edit page, edit game) }
-        show(edit page, game)
-        if game.is_over() { ending.write(edit page, game.glee) }
+        show_outcome(edit page, game)
+      }
+      :leave => {
+        waiting.play_with_news(edit page, edit game)
+        waiting.fish_until_dry(edit page, edit game)
+        show_outcome(edit page, game)
       }
       :wait(height) => {
         waiting.wait_for_water(edit page, edit game, height)
@@ -134,12 +139,30 @@ fn obey(edit game: Game, orders: [Command]) -> Reply {
     }
   }
 
-  wants_plan = orders.is_empty() or orders.last() is some(:order(_, _) | :look)
-  if wants_plan and not game.is_dry() { screens.plan(edit page, game.season) }
-  if orders.is_empty() and game.is_dry() { page.say("The pod waits in the river, giggling.") }
+  if orders.last() is some(:order(_, _) | :look) and not game.is_dry() {
+    screens.plan(edit page, game.season)
+  }
+
+  Reply { page, is_last: game.is_over() }
+}
+
+fn answer_empty_line(game: Game) -> Reply {
+  var page = Page.new()
+  if game.is_dry() {
+    page.say("The pod waits in the river, giggling.")
+  } else {
+    screens.plan(edit page, game.season)
+  }
+
   Reply { page, is_last: game.is_over() }
 }
 
 fn show(edit page: Page, game: Game) {
   if game.is_dry() { screens.dry_season(edit page, game) } else { screens.week(edit page, game) }
+}
+
+// Where the weeks that were just played have led, which may be the end of the game.
+fn show_outcome(edit page: Page, game: Game) {
+  show(edit page, game)
+  if game.is_over() { ending.write(edit page, game.glee) }
 }

@@ -273,6 +273,18 @@ test "an empty line shows the plan, and takes no time" {
   expect game.season.week == 1
 }
 
+test "in a dry season, an empty line shows no plan, and an order is refused" {
+  var game = Game.new(3)
+  _ = respond(edit game, "pinch kettle, leave")
+  expect respond(edit game, "").page.lines == ["The pod waits in the river, giggling."]
+
+  dry = "The forest is dry, and dolphins can't walk."
+  expect respond(edit game, "pinch boots").page.lines == [dry]
+  expect respond(edit game, "rosa fish, go").page.lines == [dry, "Nothing on that line was done."]
+  expect entries(respond(edit game, "ledger").page)[0]
+    == "kettle*** in the hoard, under a sunken log"
+}
+
 test "leaving ends a flood, and the seventh ends the game" {
   var game = Game.new(1)
   for flood in 1..=7 {

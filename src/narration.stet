@@ -95,6 +95,9 @@ pub fn refusal(reason: Refusal) -> Text {
       "The {tree.name}'s fork at this height is taken by the {item.name}."
     :spoken_for(item, dolphin) =>
       "{dolphin.title} is seeing to the {item.name}. Say '{dolphin.name} fish' first."
+    :nobody_is_free => "Nobody is free. Name a dolphin to change its order."
+    :forest_is_dry => "The forest is dry, and dolphins can't walk."
+    :nothing_to_wait_for => "There's nothing to wait for."
   }
 }
 

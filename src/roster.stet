@@ -1,7 +1,6 @@
 // Who takes an order that names nobody.
 import ./pod { Dolphin, Task }
 import ./season { Refusal, Season }
-import ./session { Objection }
 
 // Bolha is asked last, since he's the best fisher, and Rosa first if there may be a pond at the end
 // of it.
@@ -13,8 +12,8 @@ pub fn volunteer(now: Season, task: Task) -> Dolphin {
   }
 
   claim (fails Refusal(:too_hungry)) == now.is_hungry
-  claim if fails Refusal(_) { now.is_hungry }
-  claim if fails Objection(_) {
+  claim if fails and not now.is_hungry { fails Refusal(:nobody_is_free) }
+  claim if fails Refusal(:nobody_is_free) {
     every dolphin: Dolphin {
       now.order(dolphin) is not none or now.pond(dolphin) is not none
     }
@@ -32,5 +31,5 @@ pub fn volunteer(now: Season, task: Task) -> Dolphin {
   }
 
   preferred.first_where(dolphin => now.pond(dolphin) is none and now.order(dolphin) is none)
-    else fail Objection.nobody_is_free
+    else fail Refusal.nobody_is_free
 }

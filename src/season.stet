@@ -23,6 +23,7 @@ pub type Larder = Int where 0 <= it <= full_larder
 // From this height the fish scatter through the forest, and are harder to catch.
 pub const scattering_height = 7
 
+// Why the rules turn down a line that was understood.
 pub type Refusal =
   | too_hungry
   | in_a_pond(Dolphin)
@@ -32,6 +33,9 @@ pub type Refusal =
   | not_at_waterline(Loot)
   | fork_is_taken(Tree, Loot)
   | spoken_for(Loot, Dolphin)
+  | nobody_is_free
+  | forest_is_dry
+  | nothing_to_wait_for
 
 pub type Event =
   | pinched(Dolphin, Loot)

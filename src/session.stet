@@ -13,9 +13,6 @@ import ./waiting
 
 pub data Reply { page: Page, was_refused: Bool = false, is_last: Bool = false }
 
-// The refusals that aren't about one dolphin's task.
-pub type Objection = nobody_is_free | forest_is_dry | nothing_to_wait_for
-
 pub fn opening(game: Game, seed: Int) -> Page {
   var page = Page.new()
   guide.welcome(edit page, seed)
@@ -60,9 +57,6 @@ pub fn respond(edit game: Game, line: Str) -> Reply {
     page.say(match e {
       Mistake(slip) => narration.mistake(slip)
       Refusal(reason) => narration.refusal(reason)
-      Objection(:nobody_is_free) => "Nobody is free. Name a dolphin to change its order."
-      Objection(:forest_is_dry) => "The forest is dry, and dolphins can't walk."
-      Objection(:nothing_to_wait_for) => "There's nothing to wait for."
     })
 
     if line.has(',') { page.say("Nothing on that line was done.") }
@@ -108,7 +102,7 @@ fn obey(edit game: Game, orders: [Command]) -> Reply {
 
     match command {
       :order(named, task) => {
-        if game.is_dry() { fail Objection.forest_is_dry }
+        if game.is_dry() { fail Refusal.forest_is_dry }
         game.assign(named else roster.volunteer(game.season, task), task)
       }
       :go | :leave if game.is_dry() => {

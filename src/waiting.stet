@@ -5,7 +5,7 @@ import ./page { Page }
 import ./pod { Dolphin }
 import ./river { Channel, Height }
 import ./screens
-import ./session { Objection }
+import ./season { Refusal }
 
 pub fn play_with_news(edit page: Page, edit game: Game) {
   turn = game.flood + game.season.week
@@ -41,7 +41,7 @@ pub fn wait_for_water(edit page: Page, edit game: Game, height: Height) {
   // A wait never runs on into the dry season, so there's always a week to show.
   claim if succeeds { game.season.river.stage is :rising(_) | :turned }
 
-  if not game.season.river.is_rising_toward(height) { fail Objection.nothing_to_wait_for }
+  if not game.season.river.is_rising_toward(height) { fail Refusal.nothing_to_wait_for }
   play_with_news(edit page, edit game)
   while game.season.river.is_rising_toward(height) {
     invariant game.season.river.stage is :rising(_) | :turned

@@ -1,9 +1,11 @@
-// Seasons in known states, and a way to read a page, for the other tests.
+// What the other tests share: seasons in known states, and ways to type at a game and read a page.
+import ./game { Game }
 import ./ledger { Ledger }
 import ./loot { Loot }
 import ./page { Page }
 import ./river { Ants, Height, River, Signs, Thunder, Weather }
 import ./season { Luck, Season }
+import ./session { respond }
 
 // Every pinch works, and the river climbs a metre.
 pub const lucky = Luck { weather: Weather { current: 0, ants: 5, thunder: 0 }, pinches: [0; 4] }
@@ -68,4 +70,20 @@ pub fn entries(page: Page) -> List<Text> {
   }
 
   found
+}
+
+// Types a line, and returns the entries of the reply, which may be a refusal.
+pub fn say(edit game: Game, line: Str) -> List<Text> { entries(respond(edit game, line).page) }
+
+// Types these lines, and fails the test if one is refused. It returns all that they print, with
+// single spaces between the words.
+pub fn say_or_fail(edit game: Game, lines: [Text]) -> Text {
+  var heard = List<Text>()
+  for line in lines {
+    reply = respond(edit game, line)
+    expect not reply.was_refused
+    heard.extend(entries(reply.page).filter(entry => entry != ""))
+  }
+
+  heard.join(" ")
 }

@@ -1,12 +1,9 @@
 // Games in which the player shortens the names of things.
 import random
-import ./fixtures { entries }
+import ./fixtures { say }
 import ./game { Game }
 import ./loot { Loot }
 import ./page { listed }
-import ./session { respond }
-
-fn say(edit game: Game, line: Str) -> List<Text> { entries(respond(edit game, line).page) }
 
 test "things that haven't arrived don't spoil a short name" {
   var game = Game.new(3)
@@ -63,6 +60,6 @@ test "in whole games, the start of a name means what the ledger says that it doe
       expect game.season == twin.season
     }
 
-    _ = respond(edit game, "go")
+    _ = say(edit game, "go")
   }
 }

@@ -2,7 +2,7 @@
 // what. It picks a dolphin for each unnamed order by the rules in NOTES.md, and mustn't ask the
 // game who's free.
 import random
-import ./fixtures { entries, season_at, second_season_at, unlucky, water_showing }
+import ./fixtures { entries, say, season_at, second_season_at, unlucky, water_showing }
 import ./game { Game }
 import ./ledger { Tree }
 import ./loot { Loot }
@@ -82,7 +82,7 @@ fn Roster.give_by_name(edit self, edit game: Game, orders: [Order]) -> Text? {
 
 fn Roster.check(self, game: Game) {
   var trial = copy game
-  plan = entries(respond(edit trial, "").page)
+  plan = say(edit trial, "")
   for dolphin in Dolphin.all {
     expect game.season.task(dolphin) == (@told[Int(dolphin)] else :fish)
     expect plan.any(line => line.starts_with("{dolphin.title} fishes as ordered, for "))
@@ -93,7 +93,7 @@ fn Roster.check(self, game: Game) {
 test "in whole games, each line does what it would if it named the roster's dolphins" (seed: Int) {
   var game = Game.new(seed), rng = random.stream(seed, 1), roster = Roster {}
   while not game.is_over() {
-    if game.is_dry() { _ = respond(edit game, "go") }
+    if game.is_dry() { _ = say(edit game, "go") }
     orders = List.filled_by(rng.below(4), _ => Order.draw(game.season, edit rng))
     plays_week = rng.below(3) == 0
     line = orders.map(order => order.words()).join(", ") + if plays_week { ", go" } else { "" }
@@ -105,8 +105,7 @@ test "in whole games, each line does what it would if it named the roster's dolp
     if refusal is some(words) {
       expect reply.page.text().starts_with(words)
     } else {
-      expect entries(reply.page)
-        == entries(respond(edit twin, if plays_week { "go" } else { "" }).page)
+      expect entries(reply.page) == say(edit twin, if plays_week { "go" } else { "" })
       roster = if plays_week { Roster {} } else { draft }
     }
 

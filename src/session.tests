@@ -1,13 +1,7 @@
 import random
 import ./ledger
 import ./loot
-import ./fixtures { entries }
-
-// What each of these lines prints, on a new game.
-fn replies(seed: Int, lines: [Text]) -> List<List<Text>> {
-  var game = Game.new(seed)
-  lines.map(line => entries(respond(edit game, line).page))
-}
+import ./fixtures { entries, say, say_or_fail }
 
 test "orders go to the best free dolphins, until none is left" {
   var game = Game.new(1)
@@ -19,7 +13,9 @@ test "orders go to the best free dolphins, until none is left" {
 }
 
 test "a warning of 1 in 10 is enough to send Rosa in place of Tuca" {
-  expect replies(1, ["pinch kettle, go", "go", "go", "wedge kettle kapok"])[3] == [
+  var game = Game.new(1)
+  _ = say_or_fail(edit game, ["pinch kettle, go", "go", "go"])
+  expect say(edit game, "wedge kettle kapok") == [
     "Bolha fishes, for 3",
     "Pipa fishes, for 2",
     "Tuca fishes, for 2",
@@ -29,7 +25,9 @@ test "a warning of 1 in 10 is enough to send Rosa in place of Tuca" {
 }
 
 test "Rosa is asked first for a fetch" {
-  plan = replies(1, ["pinch kettle, go", "go", "wedge kettle rubber, go", "go", "fetch kettle"])[4]
+  var game = Game.new(1)
+  _ = say_or_fail(edit game, ["pinch kettle, go", "go", "wedge kettle rubber, go", "go"])
+  plan = say(edit game, "fetch kettle")
   expect plan == [
     "Bolha fishes, for 3",
     "Pipa fishes, for 2",
@@ -42,42 +40,44 @@ test "Rosa is asked first for a fetch" {
 fn loose_lines(screen: [Text]) -> List<Text> { screen.filter(line => line.starts_with("Loose: ")) }
 
 test "a fetch isn't urged at 8 in 10 of a pond" {
-  said = replies(3, ["pinch kettle, go", "wait 7", "wedge kettle kapok, leave", "go", "wait 7"])
-  expect loose_lines(said[4])
+  var game = Game.new(3)
+  _ = say_or_fail(edit game, ["pinch kettle, go", "wait 7", "wedge kettle kapok, leave", "go"])
+  expect loose_lines(say(edit game, "wait 7"))
     == ["Loose: A rise would take the kettle, but fetching it risks a pond."]
 }
 
 test "a fetch from the fig is urged, though both channels have a warning" {
   wedges = "wedge kettle fig, wedge boots rubber, leave"
-  said = replies(3, ["pinch kettle, pinch boots, go", "wait 7", wedges, "go", "wait 7"])
-  expect loose_lines(said[4]) == [
+  var game = Game.new(3)
+  _ = say_or_fail(edit game, ["pinch kettle, pinch boots, go", "wait 7", wedges, "go"])
+  expect loose_lines(say(edit game, "wait 7")) == [
     "Loose: Fetch the kettle now, before the river climbs past.",
     "Loose: A rise would take the boots, but fetching it risks a pond.",
   ]
 }
 
 test "only its own channel's warning makes a fetch risky, and it's still allowed" {
-  said = replies(2, [
+  var game = Game.new(2)
+  _ = say_or_fail(edit game, [
     "pinch kettle, pinch boots, go",
     "wait 5",
     "wedge kettle kapok, wedge boots rubber, leave",
     "go",
-    "wait 5",
-    "fetch kettle, fetch boots",
   ])
-
-  expect loose_lines(said[4]) == [
+  expect loose_lines(say(edit game, "wait 5")) == [
     "Loose: A rise would take the kettle, but fetching it risks a pond.",
     "Loose: Fetch the boots now, before the river climbs past.",
   ]
 
-  expect said[5].filter(line => line.contains(" fetches "))
+  expect say(edit game, "fetch kettle, fetch boots").filter(line => line.contains(" fetches "))
     == ["Pipa fetches the boots", "Rosa fetches the kettle - 1 in 10 of a pond, costing 10%"]
 }
 
 test "Bolha keeps fishing while another dolphin is free to wedge" {
   wedges = "wedge kettle fig, wedge helmet rubber, wedge boots kapok"
-  expect replies(3, ["p ket, p um, p hel, p boots, go", wedges])[1] == [
+  var game = Game.new(3)
+  _ = say_or_fail(edit game, ["p ket, p um, p hel, p boots, go"])
+  expect say(edit game, wedges) == [
     "Bolha fishes, for 3",
     "Pipa wedges the boots in the kapok, for 12 glee",
     "Tuca wedges the kettle in the fig, for 16 glee",
@@ -87,14 +87,16 @@ test "Bolha keeps fishing while another dolphin is free to wedge" {
 }
 
 test "a dolphin told to fish isn't sent to a pond by an order that names nobody" {
-  news = replies(1, ["pinch kettle, go", "go", "go", "rosa fish, wedge kettle kapok, go"])[3]
+  var game = Game.new(1)
+  _ = say_or_fail(edit game, ["pinch kettle, go", "go", "go"])
+  news = say(edit game, "rosa fish, wedge kettle kapok, go")
   expect news[0] == "- Pipa wedges the kettle in the kapok, and was never there."
   expect news.filter(line => line.starts_with("Sulking: ")) == ["Sulking: Pipa"]
 }
 
 test "an order to fish holds for later lines, and lapses when the week is played" {
-  said = replies(3, ["pipa fish", "pinch kettle", "go", "pinch umbrella"])
-  expect said[0] == [
+  var game = Game.new(3)
+  expect say(edit game, "pipa fish") == [
     "Bolha fishes, for 3",
     "Pipa fishes as ordered, for 2",
     "Tuca fishes, for 2",
@@ -102,7 +104,7 @@ test "an order to fish holds for later lines, and lapses when the week is played
     "That leaves 9 fish.",
   ]
 
-  expect said[1] == [
+  expect say(edit game, "pinch kettle") == [
     "Bolha fishes, for 3",
     "Pipa fishes as ordered, for 2",
     "Tuca fishes, for 2",
@@ -110,7 +112,8 @@ test "an order to fish holds for later lines, and lapses when the week is played
     "That leaves 7 fish.",
   ]
 
-  expect said[3] == [
+  _ = say_or_fail(edit game, ["go"])
+  expect say(edit game, "pinch umbrella") == [
     "Bolha fishes, for 3",
     "Pipa tries for the umbrella, at 8 in 10",
     "Tuca fishes, for 2",
@@ -120,9 +123,11 @@ test "an order to fish holds for later lines, and lapses when the week is played
 }
 
 test "an order by name replaces 'fish', and 'fish' frees the thing for another dolphin" {
-  said = replies(3, ["pipa fish, pipa pinch kettle", "pinch umbrella", "pipa fish, pinch kettle"])
-  expect said[0][1] == "Pipa tries for the kettle, at 9 in 10"
-  expect said[2] == [
+  var game = Game.new(3)
+  expect say(edit game, "pipa fish, pipa pinch kettle")[1]
+    == "Pipa tries for the kettle, at 9 in 10"
+  _ = say_or_fail(edit game, ["pinch umbrella"])
+  expect say(edit game, "pipa fish, pinch kettle") == [
     "Bolha fishes, for 3",
     "Pipa fishes as ordered, for 2",
     "Tuca tries for the kettle, at 7 in 10",
@@ -132,16 +137,10 @@ test "an order by name replaces 'fish', and 'fish' frees the thing for another d
 }
 
 test "a refused line neither sets nor lifts an order to fish" {
-  said = replies(3, [
-    "pipa fish, pinch wig",
-    "pinch kettle",
-    "bolha fish, tuca fish, rosa fish",
-    "rosa pinch boots, pinch moon",
-    "pinch boots",
-  ])
-
-  expect said[0].last() == "Nothing on that line was done."
-  expect said[2] == [
+  var game = Game.new(3)
+  expect say(edit game, "pipa fish, pinch wig").last() == "Nothing on that line was done."
+  _ = say_or_fail(edit game, ["pinch kettle"])
+  expect say(edit game, "bolha fish, tuca fish, rosa fish") == [
     "Bolha fishes as ordered, for 3",
     "Pipa tries for the kettle, at 9 in 10",
     "Tuca fishes as ordered, for 2",
@@ -149,20 +148,21 @@ test "a refused line neither sets nor lifts an order to fish" {
     "That leaves 7 fish.",
   ]
 
-  expect said[3].last() == "Nothing on that line was done."
-  expect said[4] == ["Nobody is free. Name a dolphin to change its order."]
+  expect say(edit game, "rosa pinch boots, pinch moon").last() == "Nothing on that line was done."
+  expect say(edit game, "pinch boots") == ["Nobody is free. Name a dolphin to change its order."]
 }
 
 test "a pod that's hungry says so, even if all of it was told to fish" {
-  said = replies(3, [
+  var game = Game.new(3)
+  _ = say_or_fail(edit game, [
     "p ket, p um, p hel, p boots, go",
     "tuca wedge kettle fig, rosa wedge helmet rubber, bolha wedge boots kapok, go",
-    "bolha fish, pipa fish, tuca fish, rosa fish",
-    "pinch umbrella",
   ])
-
-  expect said[2].count(line => line.contains(" fishes as ordered, ")) == 4
-  expect said[3] == ["The pod is too hungry to do anything but fish this week."]
+  expect say(edit game, "bolha fish, pipa fish, tuca fish, rosa fish")
+      .count(line => line.contains(" fishes as ordered, "))
+    == 4
+  expect say(edit game, "pinch umbrella")
+    == ["The pod is too hungry to do anything but fish this week."]
 }
 
 test "a slip anywhere in a line cancels all of it" {
@@ -190,7 +190,7 @@ test "a refused line says what was wrong with it, and changes nothing" {
   )
 
   var game = Game.new(1)
-  _ = respond(edit game, "pinch kettle")
+  _ = say(edit game, "pinch kettle")
   before = game.season
   reply = respond(edit game, line)
   expect reply.was_refused and reply.page.lines.join(" ") == words
@@ -199,7 +199,7 @@ test "a refused line says what was wrong with it, and changes nothing" {
 
 test "'pod' gives each dolphin's talent and sulk, and the rules bear the talents out" {
   var game = Game.new(1)
-  expect entries(respond(edit game, "pod").page) == [
+  expect say(edit game, "pod") == [
     "Bolha Mostly stomach. Catches 1 more fish. In a pond, costs 25%.",
     "Pipa Has an alibi. Adds 2 to the odds of a pinch. In a pond, costs 25%.",
     "Tuca An artist. What he wedges counts one more star. In a pond, costs 40%.",
@@ -210,24 +210,28 @@ test "'pod' gives each dolphin's talent and sulk, and the rules bear the talents
 }
 
 test "'help' says what 'fish' does" {
-  words = replies(1, ["help"])[0].join(" ")
+  var game = Game.new(1)
+  words = say(edit game, "help").join(" ")
   expect words.contains("DOLPHIN fish cancel its order, and keep it fishing this week")
   expect words.contains("Tuca isn't free that week, and only takes an order that names him.")
 }
 
 test "'help' lists 'wait'" {
-  expect replies(1, ["help"])[0]
+  var game = Game.new(1)
+  expect say(edit game, "help")
     .has("wait HEIGHT play the week, and fish until the water's there or falls")
 }
 
 test "'help' says what a wait stops for" {
-  words = replies(1, ["help"])[0].join(" ")
+  var game = Game.new(1)
+  words = say(edit game, "help").join(" ")
   expect words.contains("A wait stops for neither a loose stash nor a warning.")
   expect words.contains("It does stop when the river has no chance of climbing.")
 }
 
 test "'help' warns that a rise of 2 m can skip a stash" {
-  expect replies(1, ["help"])[0]
+  var game = Game.new(1)
+  expect say(edit game, "help")
     .join(" ")
     .contains(
       "After booming thunder a rise is 2 m, and can skip a stash, which then can't be fetched."
@@ -235,14 +239,16 @@ test "'help' warns that a rise of 2 m can skip a stash" {
 }
 
 test "'help' says what counts toward a prediction, and what the prize is" {
-  words = replies(1, ["help"])[0].join(" ")
+  var game = Game.new(1)
+  words = say(edit game, "help").join(" ")
   expect words.contains("on that flood's fresh wedges, so an old stash only counts if you fetch it")
   expect words.contains("Tuca's flourish adds no star here.")
   expect words.contains("the prize is half of what all the stashes earn that year")
 }
 
 test "'help' warns that a prediction may be impossible" {
-  expect replies(1, ["help"])[0].join(" ").contains("A flood may be too short for his prediction.")
+  var game = Game.new(1)
+  expect say(edit game, "help").join(" ").contains("A flood may be too short for his prediction.")
 }
 
 test "'leave' plays the same weeks as 'go', with each one's water, warnings and news" (seed: Int) {
@@ -257,14 +263,17 @@ test "'leave' plays the same weeks as 'go', with each one's water, warnings and 
     screen = respond(edit patient, "go").page
   }
 
-  expect entries(respond(edit hasty, "pinch kettle, leave").page)
+  expect say(edit hasty, "pinch kettle, leave")
       .filter(line => ["- ", "Week ", "WARNING: "].any(start => line.starts_with(start)))
     == expected
   expect (hasty.season, hasty.glee) == (patient.season, patient.glee)
 }
 
 test "in a dry season, 'leave' starts the next flood as 'go' does" (seed: Int) {
-  expect replies(seed, ["leave", "leave", "go"]) == replies(seed, ["leave", "go", "go"])
+  var leaver = Game.new(seed), goer = Game.new(seed)
+  expect say(edit leaver, "leave") == say(edit goer, "leave")
+  expect say(edit leaver, "leave") == say(edit goer, "go")
+  expect say(edit leaver, "go") == say(edit goer, "go")
 }
 
 test "an empty line shows the plan, and takes no time" {
@@ -275,14 +284,13 @@ test "an empty line shows the plan, and takes no time" {
 
 test "in a dry season, an empty line shows no plan, and an order is refused" {
   var game = Game.new(3)
-  _ = respond(edit game, "pinch kettle, leave")
+  _ = say(edit game, "pinch kettle, leave")
   expect respond(edit game, "").page.lines == ["The pod waits in the river, giggling."]
 
   dry = "The forest is dry, and dolphins can't walk."
   expect respond(edit game, "pinch boots").page.lines == [dry]
   expect respond(edit game, "rosa fish, go").page.lines == [dry, "Nothing on that line was done."]
-  expect entries(respond(edit game, "ledger").page)[0]
-    == "kettle*** in the hoard, under a sunken log"
+  expect say(edit game, "ledger")[0] == "kettle*** in the hoard, under a sunken log"
 }
 
 test "leaving ends a flood, and the seventh ends the game" {
@@ -299,17 +307,10 @@ test "leaving ends a flood, and the seventh ends the game" {
 
 test "in the last flood, what has floated off isn't promised back" {
   var game = Game.new(3)
-  for _ in 1..6 {
-    for line in ["leave", "go"] { _ = respond(edit game, line) }
-  }
-
-  for line in ["pinch boots, go", "wedge boots fig, leave", "go", "go", "go", "go"] {
-    expect not respond(edit game, line).was_refused
-  }
-
+  for _ in 1..6 { _ = say_or_fail(edit game, ["leave", "go"]) }
+  _ = say_or_fail(edit game, ["pinch boots, go", "wedge boots fig, leave", "go", "go", "go", "go"])
   expect game.flood == 7
-  expect entries(respond(edit game, "ledger").page)[3]
-    == "boots* adrift, and can't be pinched again this year"
+  expect say(edit game, "ledger")[3] == "boots* adrift, and can't be pinched again this year"
 }
 
 // A line that's likely to be accepted, so that a game gets somewhere.
@@ -361,7 +362,7 @@ test "in whole games, 'wait' does and prints what saying 'go' for each week woul
   while not hasty.is_over() {
     if rng.below(6) == 0 {
       height = rng.between(1, 15)
-      expect entries(respond(edit hasty, "wait {height}").page) == go_until(edit patient, height)
+      expect say(edit hasty, "wait {height}") == go_until(edit patient, height)
     } else {
       line = likely_line(hasty, edit rng)
       expect respond(edit hasty, line).page.lines == respond(edit patient, line).page.lines

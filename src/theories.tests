@@ -1,24 +1,11 @@
 // Games in which Sir Ambrose predicts something, played a typed line at a time.
-import ./fixtures { entries }
+import ./fixtures { say_or_fail }
 import ./game { Game }
-import ./session { respond }
-
-// Plays these lines, and returns all that they print, with single spaces between the words.
-fn play(edit game: Game, lines: [Text]) -> Text {
-  var printed = List<Text>()
-  for line in lines {
-    reply = respond(edit game, line)
-    expect not reply.was_refused
-    printed.extend(entries(reply.page).filter(entry => entry != ""))
-  }
-
-  printed.join(" ")
-}
 
 // On river 3, this leaves one wedge in the first flood and the rest of the camp in the hoard.
 fn second_flood(wedge: Str) -> Game {
   var game = Game.new(3)
-  _ = play(edit game, [
+  _ = say_or_fail(edit game, [
     "p ket, p boots, go",
     "go",
     "p um, p hel, go",
@@ -38,41 +25,42 @@ const not_yet = "Theory: Not yet. For half as much glee again, fresh wedges must
 
 test "his first theory predicts a ringleader for the second flood" {
   var game = Game.new(3)
-  first = play(edit game, ["pinch kettle, go", "go", "go", "wedge kettle kapok, leave"])
+  first = say_or_fail(edit game, ["pinch kettle, go", "go", "go", "wedge kettle kapok, leave"])
   expect not first.contains("Theory:") and not first.contains("I predicted")
   expect first.contains("down there. PREDICTION: Next year I shall find {ringleader} 300 kettle")
-  expect play(edit game, ["go"])
+  expect say_or_fail(edit game, ["go"])
     .ends_with("{not_yet} {ringleader} Glee: 300 so far, and 150 waiting in the trees.")
 }
 
 test "a ringleader wins the prize once, however often you look" {
   var game = second_flood("w hel fig")
-  expect play(edit game, ["w boots kapok, go", "w um kapok, go", "w ket rubber"])
+  expect say_or_fail(edit game, ["w boots kapok, go", "w um kapok, go", "w ket rubber"])
     .ends_with("That leaves 10 fish.")
-  expect play(edit game, ["w ket kapok"]).ends_with("fish. These orders would prove him right.")
-  expect play(edit game, ["go"]).ends_with(
+  expect say_or_fail(edit game, ["w ket kapok"])
+    .ends_with("fish. These orders would prove him right.")
+  expect say_or_fail(edit game, ["go"]).ends_with(
     "Theory: True so far, for 136 glee. Fresh wedges show {ringleader} Glee: 243 so far, and 408 waiting in the trees."
   )
 
-  dry = play(edit game, ["leave"])
+  dry = say_or_fail(edit game, ["leave"])
   expect dry.contains("I predicted a ringleader, {right} THEORY OF KETTLES, No. 2")
   expect dry.ends_with("136 for proving him right 408 glee this year, and 651 in all")
-  again = play(edit game, ["look"])
+  again = say_or_fail(edit game, ["look"])
   expect again.starts_with("=== Dry season 2") and dry.ends_with(again)
-  expect play(edit game, ["go"])
+  expect say_or_fail(edit game, ["go"])
     .ends_with("{not_yet} {horizon} Glee: 651 so far, and 197 waiting in the trees.")
 }
 
 test "neither an old kettle nor a helmet with a flourish is a ringleader" {
   var game = second_flood("w ket fig")
-  words = play(edit game, ["w boots fig, go", "w um fig, go", "tuca w hel fig", "leave"])
+  words = say_or_fail(edit game, ["w boots fig, go", "w um fig, go", "tuca w hel fig", "leave"])
   expect words.contains("I predicted a ringleader, {wrong} THEORY OF KETTLES, No. 2")
   expect not ["These orders", "True so far", "proving him"].any(news => words.contains(news))
 }
 
 test "a stranded dolphin's wedge counts, and its sulk takes a share of the prize" {
   var game = Game.new(1)
-  expect play(edit game, [
+  expect say_or_fail(edit game, [
     "p ket, p um, p boots, go",
     "w ket fig, leave",
     "go",
@@ -82,11 +70,11 @@ test "a stranded dolphin's wedge counts, and its sulk takes a share of the prize
     "w ket kapok",
   ]).ends_with("These orders would prove him right.")
 
-  expect play(edit game, ["go"]).ends_with(
+  expect say_or_fail(edit game, ["go"]).ends_with(
     "Sulking: Rosa Theory: True so far, for 175 glee. Fresh wedges show {ringleader} Glee: 16 so far, and 474 waiting in the trees."
   )
 
-  dry = play(edit game, ["leave"])
+  dry = say_or_fail(edit game, ["leave"])
   expect dry.contains("tucked in my shirt. I predicted a ringleader, {right}")
   expect dry.ends_with(
     "175 for proving him right -52 Rosa, sulking in a pond 474 glee this year, and 490 in all"
@@ -95,25 +83,26 @@ test "a stranded dolphin's wedge counts, and its sulk takes a share of the prize
 
 test "a prediction that was true can be spoiled before the forest drains" {
   var game = second_flood("w hel rubber")
-  expect play(edit game, [
+  expect say_or_fail(edit game, [
     "w boots fig, go", "w um fig, go", "go", "w ket fig, go", "go", "go", "go",
   ])
     .ends_with(
       "Theory: True so far, for 120 glee. Fresh wedges show {ringleader} Glee: 324 so far, and 360 waiting in the trees."
     )
-  expect play(edit game, ["fetch kettle"]).ends_with("These orders would spoil his prediction.")
-  expect play(edit game, ["rosa fish"]).ends_with("That leaves 10 fish.")
+  expect say_or_fail(edit game, ["fetch kettle"])
+    .ends_with("These orders would spoil his prediction.")
+  expect say_or_fail(edit game, ["rosa fish"]).ends_with("That leaves 10 fish.")
 
-  dry = play(edit game, ["fetch kettle", "go"])
+  dry = say_or_fail(edit game, ["fetch kettle", "go"])
   expect dry.contains("I predicted a ringleader, {wrong} The kettle is in hiding")
   expect not dry.contains("proving him")
 }
 
 test "a prediction stands for as long as he revises nothing" {
   var game = Game.new(1)
-  _ = play(edit game, ["p ket, leave", "go", "w ket fig, leave"])
+  _ = say_or_fail(edit game, ["p ket, leave", "go", "w ket fig, leave"])
   for flood in 3..=7 {
-    words = play(edit game, ["go", "leave"])
+    words = say_or_fail(edit game, ["go", "leave"])
     expect words.contains("{not_yet} {ringleader}")
     expect words.contains("I predicted a ringleader, {wrong} Nothing new overhead.")
     expect words.contains("PREDICTION: Next year I shall find {ringleader}") == (flood < 7)
@@ -122,11 +111,12 @@ test "a prediction stands for as long as he revises nothing" {
 
 test "three wedges in one week make a horizon, if their own stars are equal" {
   var game = second_flood("w boots fig")
-  _ = play(edit game, ["p trousers, go", "w ket rubber, leave", "go", "p monocle, go", "go"])
-  expect play(edit game, ["w um fig, w hel rubber, w monocle kapok"]).ends_with(" fish.")
-  expect play(edit game, ["pipa w trousers kapok"]).ends_with("These orders would prove him right.")
+  _ = say_or_fail(edit game, ["p trousers, go", "w ket rubber, leave", "go", "p monocle, go", "go"])
+  expect say_or_fail(edit game, ["w um fig, w hel rubber, w monocle kapok"]).ends_with(" fish.")
+  expect say_or_fail(edit game, ["pipa w trousers kapok"])
+    .ends_with("These orders would prove him right.")
 
-  dry = play(edit game, ["leave"])
+  dry = say_or_fail(edit game, ["leave"])
   expect dry.contains("I predicted a horizon, {right}")
   expect dry.contains("I shall find a hedge: something at 3 m or lower in every tree.")
   expect dry.ends_with("99 for proving him right 297 glee this year, and 572 in all")
@@ -202,7 +192,7 @@ test "a whole game meets all six predictions, and five prizes don't make a Law o
 
   var game = Game.new(1661), dry_seasons = List<Text>(), risky = List<Text>()
   for line in orders.lines() {
-    words = play(edit game, [line])
+    words = say_or_fail(edit game, [line])
     if game.is_dry() { dry_seasons.push(words) }
     if words.cut_text("A rise would take the ").1 is some(rest) { risky.push(rest.cut(',').0) }
   }

@@ -1,13 +1,6 @@
 // Games in which the player waits for the water.
-import ./fixtures { entries }
+import ./fixtures { entries, say, say_or_fail }
 import ./session { respond }
-
-// A new game, after these lines.
-fn game_after(seed: Int, lines: [Text]) -> Game {
-  var game = Game.new(seed)
-  for line in lines { expect not respond(edit game, line).was_refused }
-  game
-}
 
 // What a page says before its first screen, and then that screen's title.
 fn news_and_title(page: Page) -> List<Text> {
@@ -17,7 +10,8 @@ fn news_and_title(page: Page) -> List<Text> {
 }
 
 test "waiting prints nothing but the screen where it stops" {
-  var game = Game.new(3), patient = game_after(3, ["go"])
+  var game = Game.new(3), patient = Game.new(3)
+  _ = say_or_fail(edit patient, ["go"])
   reply = respond(edit game, "wait 4")
   expect news_and_title(reply.page) == ["Flood 1 of 7, week 3: water at 4 m"]
   expect reply.page.lines == respond(edit patient, "go").page.lines
@@ -27,14 +21,16 @@ test "there's nothing to wait for in water that's high enough, falling or gone" 
   (before, line) =
     each(("wait 4", "wait 4"), ("wait 4", "wait 3"), ("wait 15", "wait 15"), ("leave", "wait 1"))
 
-  var game = game_after(3, [before])
+  var game = Game.new(3)
+  _ = say_or_fail(edit game, [before])
   was = game.season
   expect respond(edit game, line).page.lines == ["There's nothing to wait for."]
   expect game.season == was
 }
 
 test "there's nothing to wait for at a certain crest, though 'go' still plays it" {
-  var game = game_after(8, ["wait 14"])
+  var game = Game.new(8)
+  _ = say_or_fail(edit game, ["wait 14"])
   expect game.season.river.chance_of_rise() == 0
   expect respond(edit game, "wait 15").page.lines == ["There's nothing to wait for."]
   expect respond(edit game, "pinch kettle, wait 15").page.lines
@@ -53,7 +49,7 @@ test "a wait stops at a certain crest, in time to wedge there" {
   ]
 
   expect entries(screen).has("River: 0 in 10 that it climbs. This is the crest.")
-  expect entries(respond(edit game, "wedge boots kapok").page)[3]
+  expect say(edit game, "wedge boots kapok")[3]
     == "Rosa wedges the boots in the kapok, for 588 glee - 9 in 10 of a pond, costing 10%"
 }
 
@@ -70,7 +66,8 @@ test "a channel that closes in a week with no screen still gives that week's war
 }
 
 test "a warning that was on the last screen isn't printed again" {
-  var game = game_after(3, ["wait 9"])
+  var game = Game.new(3)
+  _ = say_or_fail(edit game, ["wait 9"])
   expect news_and_title(respond(edit game, "wait 15").page)
     == ["- The Needle closes.", "Flood 1 of 7, week 7: water at 8 m"]
 }
@@ -82,7 +79,7 @@ test "orders are played first, and the pod is free again where the wait stops" {
     "Flood 1 of 7, week 3: water at 4 m",
   ]
 
-  expect entries(respond(edit game, "wedge kettle kapok").page) == [
+  expect say(edit game, "wedge kettle kapok") == [
     "Bolha fishes, for 3",
     "Pipa fishes, for 2",
     "Tuca wedges the kettle in the kapok, for 192 glee",
@@ -124,34 +121,37 @@ test "a refused wait says why, and leaves the week's orders alone" {
     ("go, wait 5", "{not_last}\nNothing on that line was done."),
   )
 
-  var game = game_after(3, ["rosa fish"])
+  var game = Game.new(3)
+  _ = say_or_fail(edit game, ["rosa fish"])
   before = game.season
   expect respond(edit game, line).page.text() == words
   expect game.season == before
 }
 
 test "an old stash floats during a wait, and no wait starts the rains" {
-  var game = game_after(3, ["pinch kettle, pinch boots, go", "wedge kettle fig, wait 4", "leave"])
+  var game = Game.new(3)
+  _ = say_or_fail(edit game, ["pinch kettle, pinch boots, go", "wedge kettle fig, wait 4", "leave"])
   expect respond(edit game, "wait 5").page.lines == ["There's nothing to wait for."]
-  _ = respond(edit game, "go")
+  _ = say(edit game, "go")
   expect news_and_title(respond(edit game, "pinch trousers, wait 4").page) == [
     "- Pipa pinches the trousers without breaking eye contact.",
     "- The river floats the kettle loose, and off toward the camp.",
     "Flood 2 of 7, week 4: water at 4 m",
   ]
 
-  expect entries(respond(edit game, "ledger").page)[0]
-    == "kettle*** adrift, and can't be pinched again this year"
+  expect say(edit game, "ledger")[0] == "kettle*** adrift, and can't be pinched again this year"
 }
 
 test "a wait doesn't stop for a stash that could have been fetched" {
-  var game = game_after(3, ["pinch kettle, go", "go", "go", "wedge kettle kapok", "leave", "go"])
+  var game = Game.new(3)
+  _ = say_or_fail(edit game, ["pinch kettle, go", "go", "go", "wedge kettle kapok", "leave", "go"])
   expect news_and_title(respond(edit game, "wait 7").page)[0]
     == "- The river floats the kettle loose, and off toward the camp."
 }
 
 test "orders from earlier lines are played, and the hunger that they bring is waited out" {
-  var game = game_after(3, [
+  var game = Game.new(3)
+  _ = say_or_fail(edit game, [
     "pinch kettle, pinch umbrella, pinch helmet, pinch boots, go",
     "w kettle kapok, w helmet rubber, w boots fig",
   ])

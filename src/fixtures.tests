@@ -87,3 +87,17 @@ pub fn say_or_fail(edit game: Game, lines: [Text]) -> Text {
 
   heard.join(" ")
 }
+
+// What a part of the screen prints, with each entry unwrapped onto one line.
+pub fn printed(show: fn(edit Page)) -> List<Text> {
+  var page = Page.new()
+  show(edit page)
+  entries(page)
+}
+
+pub fn number_after(text: Str, marker: Str) -> Int? {
+  (try (try text.cut_text(marker).1).words().first()).to_int()
+}
+
+// The height in a week's heading, or 0 for a dry season.
+pub fn water_level(screen: Page) -> Int { number_after(screen.text(), ": water at ") else 0 }

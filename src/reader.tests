@@ -2,7 +2,7 @@
 // and the help, and holds every screen to that notebook and to what last week's screen promised.
 // It borrows the tables of things, trees and dolphins, but mustn't call the game's rules.
 import random
-import ./fixtures { entries }
+import ./fixtures { entries, number_after, water_level }
 import ./game { Game }
 import ./ledger { Place, Stash, Tree }
 import ./loot { Loot }
@@ -37,12 +37,6 @@ const predictions: List<Text> = [
 fn after(page: Page, start: Str) -> Text? {
   entries(page).filter_map(line => line.strip_prefix(start).map(rest => "{rest}")).first()
 }
-
-fn number_after(text: Str, marker: Str) -> Int? {
-  (try (try text.cut_text(marker).1).words().first()).to_int()
-}
-
-fn water_level(screen: Page) -> Int { number_after(screen.text(), ": water at ") else 0 }
 
 fn starred(item: Loot) -> Text { "{item.name}{"*".repeat(item.worth)}" }
 

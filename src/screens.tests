@@ -1,12 +1,5 @@
 import ./fixtures {
-  entries, lucky, season_at, second_season_at, stores, unlucky, water_at, water_showing,
-}
-
-// What a part of the screen prints, with each entry unwrapped onto one line.
-fn printed(show: fn(edit Page)) -> List<Text> {
-  var page = Page.new()
-  show(edit page)
-  entries(page)
+  lucky, printed, season_at, second_season_at, stores, unlucky, water_at, water_showing,
 }
 
 test "the signs are the river's own, and give the odds and the height of its rise" {

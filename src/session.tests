@@ -1,7 +1,7 @@
 import random
 import ./ledger
 import ./loot
-import ./fixtures { entries, say, say_or_fail }
+import ./fixtures { entries, say, say_or_fail, water_level }
 
 test "orders go to the best free dolphins, until none is left" {
   var game = Game.new(1)
@@ -329,16 +329,10 @@ fn likely_line(game: Game, edit rng: random.Rng) -> Text {
   lines[rng.below(lines.size)]
 }
 
-// The height of the water on this screen, if the screen gives it any chance of climbing.
-fn rising_level(screen: Page) -> Int? {
-  if not screen.text().contains("in 10 that it climbs to ") { return none }
-  (try (try screen.text().cut_text(": water at ").1).words().first()).to_int()
-}
-
 // Waits the slow way, by reading each screen and saying 'go', and returns what 'wait' should print.
 fn go_until(edit game: Game, height: Int) -> List<Text> {
   var screen = respond(edit game, "look").page, printed = List<Text>(), weeks = 0
-  while rising_level(screen) is some(level) and level < height {
+  while screen.text().contains("in 10 that it climbs to ") and water_level(screen) < height {
     next = respond(edit game, "go").page
     for name in ["Sleeve", "Needle"] {
       if weeks == 0 or not entries(next).has("- The {name} closes.") { continue }

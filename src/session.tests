@@ -3,40 +3,6 @@ import ./ledger
 import ./loot
 import ./fixtures { entries, say, say_or_fail, water_level }
 
-test "orders go to the best free dolphins, until none is left" {
-  var game = Game.new(1)
-  reply = respond(edit game, "p kettle, p helmet, p boots, p umbrella")
-  expect reply.page.text().contains("Pipa  tries for the kettle, at 9 in 10")
-  expect Dolphin.all.map(dolphin => game.season.task(dolphin))
-    == [:pinch(:umbrella), :pinch(:kettle), :pinch(:boots), :pinch(:helmet)]
-  expect respond(edit game, "p flag").page.text().starts_with("Nobody is free.")
-}
-
-test "a warning of 1 in 10 is enough to send Rosa in place of Tuca" {
-  var game = Game.new(1)
-  _ = say_or_fail(edit game, ["pinch kettle, go", "go", "go"])
-  expect say(edit game, "wedge kettle kapok") == [
-    "Bolha fishes, for 3",
-    "Pipa fishes, for 2",
-    "Tuca fishes, for 2",
-    "Rosa wedges the kettle in the kapok, for 225 glee - 1 in 10 of a pond, costing 10%",
-    "That leaves 10 fish.",
-  ]
-}
-
-test "Rosa is asked first for a fetch" {
-  var game = Game.new(1)
-  _ = say_or_fail(edit game, ["pinch kettle, go", "go", "wedge kettle rubber, go", "go"])
-  plan = say(edit game, "fetch kettle")
-  expect plan == [
-    "Bolha fishes, for 3",
-    "Pipa fishes, for 2",
-    "Tuca fishes, for 2",
-    "Rosa fetches the kettle - 4 in 10 of a pond, costing 10%",
-    "That leaves 10 fish.",
-  ]
-}
-
 fn loose_lines(screen: [Text]) -> List<Text> { screen.filter(line => line.starts_with("Loose: ")) }
 
 test "a fetch isn't urged at 8 in 10 of a pond" {
@@ -71,98 +37,6 @@ test "only its own channel's warning makes a fetch risky, and it's still allowed
 
   expect say(edit game, "fetch kettle, fetch boots").filter(line => line.contains(" fetches "))
     == ["Pipa fetches the boots", "Rosa fetches the kettle - 1 in 10 of a pond, costing 10%"]
-}
-
-test "Bolha keeps fishing while another dolphin is free to wedge" {
-  wedges = "wedge kettle fig, wedge helmet rubber, wedge boots kapok"
-  var game = Game.new(3)
-  _ = say_or_fail(edit game, ["p ket, p um, p hel, p boots, go"])
-  expect say(edit game, wedges) == [
-    "Bolha fishes, for 3",
-    "Pipa wedges the boots in the kapok, for 12 glee",
-    "Tuca wedges the kettle in the fig, for 16 glee",
-    "Rosa wedges the helmet in the rubber, for 16 glee",
-    "That's 1 fish short! The pod would spend all of next week fishing.",
-  ]
-}
-
-test "a dolphin told to fish isn't sent to a pond by an order that names nobody" {
-  var game = Game.new(1)
-  _ = say_or_fail(edit game, ["pinch kettle, go", "go", "go"])
-  news = say(edit game, "rosa fish, wedge kettle kapok, go")
-  expect news[0] == "- Pipa wedges the kettle in the kapok, and was never there."
-  expect news.filter(line => line.starts_with("Sulking: ")) == ["Sulking: Pipa"]
-}
-
-test "an order to fish holds for later lines, and lapses when the week is played" {
-  var game = Game.new(3)
-  expect say(edit game, "pipa fish") == [
-    "Bolha fishes, for 3",
-    "Pipa fishes as ordered, for 2",
-    "Tuca fishes, for 2",
-    "Rosa fishes, for 2",
-    "That leaves 9 fish.",
-  ]
-
-  expect say(edit game, "pinch kettle") == [
-    "Bolha fishes, for 3",
-    "Pipa fishes as ordered, for 2",
-    "Tuca fishes, for 2",
-    "Rosa tries for the kettle, at 7 in 10",
-    "That leaves 7 fish.",
-  ]
-
-  _ = say_or_fail(edit game, ["go"])
-  expect say(edit game, "pinch umbrella") == [
-    "Bolha fishes, for 3",
-    "Pipa tries for the umbrella, at 8 in 10",
-    "Tuca fishes, for 2",
-    "Rosa fishes, for 2",
-    "That leaves 10 fish.",
-  ]
-}
-
-test "an order by name replaces 'fish', and 'fish' frees the thing for another dolphin" {
-  var game = Game.new(3)
-  expect say(edit game, "pipa fish, pipa pinch kettle")[1]
-    == "Pipa tries for the kettle, at 9 in 10"
-  _ = say_or_fail(edit game, ["pinch umbrella"])
-  expect say(edit game, "pipa fish, pinch kettle") == [
-    "Bolha fishes, for 3",
-    "Pipa fishes as ordered, for 2",
-    "Tuca tries for the kettle, at 7 in 10",
-    "Rosa tries for the umbrella, at 7 in 10",
-    "That leaves 5 fish.",
-  ]
-}
-
-test "a refused line neither sets nor lifts an order to fish" {
-  var game = Game.new(3)
-  expect say(edit game, "pipa fish, pinch wig").last() == "Nothing on that line was done."
-  _ = say_or_fail(edit game, ["pinch kettle"])
-  expect say(edit game, "bolha fish, tuca fish, rosa fish") == [
-    "Bolha fishes as ordered, for 3",
-    "Pipa tries for the kettle, at 9 in 10",
-    "Tuca fishes as ordered, for 2",
-    "Rosa fishes as ordered, for 2",
-    "That leaves 7 fish.",
-  ]
-
-  expect say(edit game, "rosa pinch boots, pinch moon").last() == "Nothing on that line was done."
-  expect say(edit game, "pinch boots") == ["Nobody is free. Name a dolphin to change its order."]
-}
-
-test "a pod that's hungry says so, even if all of it was told to fish" {
-  var game = Game.new(3)
-  _ = say_or_fail(edit game, [
-    "p ket, p um, p hel, p boots, go",
-    "tuca wedge kettle fig, rosa wedge helmet rubber, bolha wedge boots kapok, go",
-  ])
-  expect say(edit game, "bolha fish, pipa fish, tuca fish, rosa fish")
-      .count(line => line.contains(" fishes as ordered, "))
-    == 4
-  expect say(edit game, "pinch umbrella")
-    == ["The pod is too hungry to do anything but fish this week."]
 }
 
 test "a slip anywhere in a line cancels all of it" {

@@ -1,6 +1,7 @@
 // What the other tests share: seasons in known states, and ways to type at a game and read a page.
+import random
 import ./game { Game }
-import ./ledger { Ledger }
+import ./ledger { Ledger, Tree }
 import ./loot { Loot }
 import ./page { Page }
 import ./river { Ants, Height, River, Signs, Thunder, Weather }
@@ -101,3 +102,19 @@ pub fn number_after(text: Str, marker: Str) -> Int? {
 
 // The height in a week's heading, or 0 for a dry season.
 pub fn water_level(screen: Page) -> Int { number_after(screen.text(), ": water at ") else 0 }
+
+// A line that's likely to be accepted, so that a game gets somewhere.
+pub fn likely_line(game: Game, edit rng: random.Rng) -> Text {
+  book = game.season.ledger
+  var lines: List<Text> = ["go", "go", "go", "look", "ledger", "help", "pod", "", "rosa fish"]
+  for item in Loot.all {
+    match book.place(item) {
+      :camp => lines.push("pinch {item.name}")
+      :hoard => lines.push("wedge {item.name} {Tree.all[rng.below(3)].name}")
+      :wedged(_) => lines.push("fetch {item.name}")
+      :england | :adrift => {}
+    }
+  }
+
+  lines[rng.below(lines.size)]
+}

@@ -1,7 +1,6 @@
 import random
-import ./ledger
 import ./loot
-import ./fixtures { entries, say, say_or_fail, water_level }
+import ./fixtures { entries, likely_line, say, say_or_fail }
 
 fn loose_lines(screen: [Text]) -> List<Text> { screen.filter(line => line.starts_with("Loose: ")) }
 
@@ -125,31 +124,6 @@ test "'help' warns that a prediction may be impossible" {
   expect say(edit game, "help").join(" ").contains("A flood may be too short for his prediction.")
 }
 
-test "'leave' plays the same weeks as 'go', with each one's water, warnings and news" (seed: Int) {
-  var patient = Game.new(seed), hasty = Game.new(seed), expected = List<Text>()
-  var screen = respond(edit patient, "pinch kettle, go").page
-  loop {
-    expected.extend(entries(screen).filter(line => line.starts_with("- ")))
-    if patient.is_dry() { break }
-    now = patient.season
-    expected.push("Week {now.week}: the pod fishes, with the water at {now.river.level} m.")
-    expected.extend(entries(screen).filter(line => line.starts_with("WARNING: ")))
-    screen = respond(edit patient, "go").page
-  }
-
-  expect say(edit hasty, "pinch kettle, leave")
-      .filter(line => ["- ", "Week ", "WARNING: "].any(start => line.starts_with(start)))
-    == expected
-  expect (hasty.season, hasty.glee) == (patient.season, patient.glee)
-}
-
-test "in a dry season, 'leave' starts the next flood as 'go' does" (seed: Int) {
-  var leaver = Game.new(seed), goer = Game.new(seed)
-  expect say(edit leaver, "leave") == say(edit goer, "leave")
-  expect say(edit leaver, "leave") == say(edit goer, "go")
-  expect say(edit leaver, "go") == say(edit goer, "go")
-}
-
 test "an empty line shows the plan, and takes no time" {
   var game = Game.new(1)
   expect respond(edit game, "").page.lines[0] == "  Bolha fishes, for 3"
@@ -187,59 +161,6 @@ test "in the last flood, what has floated off isn't promised back" {
   expect say(edit game, "ledger")[3] == "boots* adrift, and can't be pinched again this year"
 }
 
-// A line that's likely to be accepted, so that a game gets somewhere.
-fn likely_line(game: Game, edit rng: random.Rng) -> Text {
-  book = game.season.ledger
-  var lines: List<Text> = ["go", "go", "go", "look", "ledger", "help", "pod", "", "rosa fish"]
-  for item in loot.Loot.all {
-    match book.place(item) {
-      :camp => lines.push("pinch {item.name}")
-      :hoard => lines.push("wedge {item.name} {ledger.Tree.all[rng.below(3)].name}")
-      :wedged(_) => lines.push("fetch {item.name}")
-      :england | :adrift => {}
-    }
-  }
-
-  lines[rng.below(lines.size)]
-}
-
-// Waits the slow way, by reading each screen and saying 'go', and returns what 'wait' should print.
-fn go_until(edit game: Game, height: Int) -> List<Text> {
-  var screen = respond(edit game, "look").page, printed = List<Text>(), weeks = 0
-  while screen.text().contains("in 10 that it climbs to ") and water_level(screen) < height {
-    next = respond(edit game, "go").page
-    for name in ["Sleeve", "Needle"] {
-      if weeks == 0 or not entries(next).has("- The {name} closes.") { continue }
-      warning =
-        entries(screen).first_where(line => line.starts_with("WARNING: ") and line.contains(name))
-      printed.push(warning else panic("the {name} gave no warning"))
-    }
-
-    printed.extend(entries(next).split_where(line => line == "")[0])
-    screen = next
-    weeks += 1
-  }
-
-  if weeks == 0 { return ["There's nothing to wait for."] }
-  last = entries(screen)
-  printed + last[(last.find("") else panic("no screen"))..]
-}
-
-test "in whole games, 'wait' does and prints what saying 'go' for each week would" (seed: Int) {
-  var hasty = Game.new(seed), patient = Game.new(seed), rng = random.stream(seed, 1)
-  while not hasty.is_over() {
-    if rng.below(6) == 0 {
-      height = rng.between(1, 15)
-      expect say(edit hasty, "wait {height}") == go_until(edit patient, height)
-    } else {
-      line = likely_line(hasty, edit rng)
-      expect respond(edit hasty, line).page.lines == respond(edit patient, line).page.lines
-    }
-
-    expect (hasty.flood, hasty.season, hasty.glee) == (patient.flood, patient.season, patient.glee)
-  }
-}
-
 test "a whole game fits the terminal, and ends with the expedition going home" {
   seed = each(0..8)
   var game = Game.new(seed), rng = random.stream(seed, 1)
@@ -261,26 +182,5 @@ test "nothing that's printed in the last flood looks forward to another" (seed: 
     if game.flood < loot.floods { continue }
     words = entries(reply.page).join(" ").lower_ascii()
     expect not ["next flood", "next year"].any(promise => words.contains(promise))
-  }
-}
-
-test "no channel is said to close without a warning printed that week" (
-  seed: Int,
-  leaves: Bool,
-  waits: Bool,
-) {
-  var game = Game.new(seed), lines = copy opening(game, seed).lines
-  if waits { lines.extend(respond(edit game, "wait 15").page.lines) }
-  while not game.is_dry() {
-    lines.extend(respond(edit game, if leaves { "leave" } else { "go" }).page.lines)
-  }
-
-  for name in ["Sleeve", "Needle"] {
-    closing = lines.find("  - The {name} closes.") else panic("every channel closes in the end")
-    week =
-      lines[..closing].find_last_where(line => line.starts_with("Week") or line.starts_with("==="))
-    expect lines[(week else 0)..closing].any(line => {
-      line.starts_with("WARNING") and line.contains("{name} closes")
-    })
   }
 }

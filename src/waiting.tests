@@ -1,6 +1,7 @@
-// Games in which the player waits for the water.
-import ./fixtures { entries, say, say_or_fail }
-import ./session { respond }
+// Games in which the player skips weeks, by 'wait' or by 'leave'.
+import random
+import ./fixtures { entries, likely_line, say, say_or_fail, water_level }
+import ./session { opening, respond }
 
 // What a page says before its first screen, and then that screen's title.
 fn news_and_title(page: Page) -> List<Text> {
@@ -166,4 +167,87 @@ test "orders from earlier lines are played, and the hunger that they bring is wa
   ]
 
   expect entries(screen).has("Fish: 5 in the larder. Each dolphin eats 1, and a fisher catches 2.")
+}
+
+// Waits the slow way, by reading each screen and saying 'go', and returns what 'wait' should print.
+fn go_until(edit game: Game, height: Int) -> List<Text> {
+  var screen = respond(edit game, "look").page, printed = List<Text>(), weeks = 0
+  while screen.text().contains("in 10 that it climbs to ") and water_level(screen) < height {
+    next = respond(edit game, "go").page
+    for name in ["Sleeve", "Needle"] {
+      if weeks == 0 or not entries(next).has("- The {name} closes.") { continue }
+      warning =
+        entries(screen).first_where(line => line.starts_with("WARNING: ") and line.contains(name))
+      printed.push(warning else panic("the {name} gave no warning"))
+    }
+
+    printed.extend(entries(next).split_where(line => line == "")[0])
+    screen = next
+    weeks += 1
+  }
+
+  if weeks == 0 { return ["There's nothing to wait for."] }
+  last = entries(screen)
+  printed + last[(last.find("") else panic("no screen"))..]
+}
+
+test "in whole games, 'wait' does and prints what saying 'go' for each week would" (seed: Int) {
+  var hasty = Game.new(seed), patient = Game.new(seed), rng = random.stream(seed, 1)
+  while not hasty.is_over() {
+    if rng.below(6) == 0 {
+      height = rng.between(1, 15)
+      expect say(edit hasty, "wait {height}") == go_until(edit patient, height)
+    } else {
+      line = likely_line(hasty, edit rng)
+      expect respond(edit hasty, line).page.lines == respond(edit patient, line).page.lines
+    }
+
+    expect (hasty.flood, hasty.season, hasty.glee) == (patient.flood, patient.season, patient.glee)
+  }
+}
+
+test "'leave' plays the same weeks as 'go', with each one's water, warnings and news" (seed: Int) {
+  var patient = Game.new(seed), hasty = Game.new(seed), expected = List<Text>()
+  var screen = respond(edit patient, "pinch kettle, go").page
+  loop {
+    expected.extend(entries(screen).filter(line => line.starts_with("- ")))
+    if patient.is_dry() { break }
+    now = patient.season
+    expected.push("Week {now.week}: the pod fishes, with the water at {now.river.level} m.")
+    expected.extend(entries(screen).filter(line => line.starts_with("WARNING: ")))
+    screen = respond(edit patient, "go").page
+  }
+
+  expect say(edit hasty, "pinch kettle, leave")
+      .filter(line => ["- ", "Week ", "WARNING: "].any(start => line.starts_with(start)))
+    == expected
+  expect (hasty.season, hasty.glee) == (patient.season, patient.glee)
+}
+
+test "in a dry season, 'leave' starts the next flood as 'go' does" (seed: Int) {
+  var leaver = Game.new(seed), goer = Game.new(seed)
+  expect say(edit leaver, "leave") == say(edit goer, "leave")
+  expect say(edit leaver, "leave") == say(edit goer, "go")
+  expect say(edit leaver, "go") == say(edit goer, "go")
+}
+
+test "no channel is said to close without a warning printed that week" (
+  seed: Int,
+  leaves: Bool,
+  waits: Bool,
+) {
+  var game = Game.new(seed), lines = copy opening(game, seed).lines
+  if waits { lines.extend(respond(edit game, "wait 15").page.lines) }
+  while not game.is_dry() {
+    lines.extend(respond(edit game, if leaves { "leave" } else { "go" }).page.lines)
+  }
+
+  for name in ["Sleeve", "Needle"] {
+    closing = lines.find("  - The {name} closes.") else panic("every channel closes in the end")
+    week =
+      lines[..closing].find_last_where(line => line.starts_with("Week") or line.starts_with("==="))
+    expect lines[(week else 0)..closing].any(line => {
+      line.starts_with("WARNING") and line.contains("{name} closes")
+    })
+  }
 }

@@ -1,5 +1,8 @@
+// Examples of what the screens say: the signs, the warnings, the plan, the Loose lines, the
+// accounts and the score. reader.tests checks the screens in random games.
 import ./fixtures {
-  lucky, printed, season_at, second_season_at, stores, unlucky, water_at, water_showing,
+  lucky, printed, river_1661_lines, say, say_or_fail, season_at, second_season_at, stores, unlucky,
+  water_at, water_showing,
 }
 
 test "the signs are the river's own, and give the odds and the height of its rise" {
@@ -192,11 +195,65 @@ test "nothing is said to be in danger from a river that can't climb" {
     == []
 }
 
+fn loose_lines(screen: [Text]) -> List<Text> { screen.filter(line => line.starts_with("Loose: ")) }
+
+test "a fetch isn't urged at 8 in 10 of a pond" {
+  var game = Game.new(3)
+  _ = say_or_fail(edit game, ["pinch kettle, go", "wait 7", "wedge kettle kapok, leave", "go"])
+  expect loose_lines(say(edit game, "wait 7"))
+    == ["Loose: A rise would take the kettle, but fetching it risks a pond."]
+}
+
+test "a fetch from the fig is urged, though both channels have a warning" {
+  wedges = "wedge kettle fig, wedge boots rubber, leave"
+  var game = Game.new(3)
+  _ = say_or_fail(edit game, ["pinch kettle, pinch boots, go", "wait 7", wedges, "go"])
+  expect loose_lines(say(edit game, "wait 7")) == [
+    "Loose: Fetch the kettle now, before the river climbs past.",
+    "Loose: A rise would take the boots, but fetching it risks a pond.",
+  ]
+}
+
+test "only its own channel's warning makes a fetch risky, and it's still allowed" {
+  var game = Game.new(2)
+  _ = say_or_fail(edit game, [
+    "pinch kettle, pinch boots, go",
+    "wait 5",
+    "wedge kettle kapok, wedge boots rubber, leave",
+    "go",
+  ])
+  expect loose_lines(say(edit game, "wait 5")) == [
+    "Loose: A rise would take the kettle, but fetching it risks a pond.",
+    "Loose: Fetch the boots now, before the river climbs past.",
+  ]
+
+  expect say(edit game, "fetch kettle, fetch boots").filter(line => line.contains(" fetches "))
+    == ["Pipa fetches the boots", "Rosa fetches the kettle - 1 in 10 of a pond, costing 10%"]
+}
+
+test "a whole game on river 1661 says four times that a fetch risks a pond" {
+  var game = Game.new(1661), risky = List<Text>()
+  for line in river_1661_lines.lines() {
+    words = say_or_fail(edit game, [line])
+    if words.cut_text("A rise would take the ").1 is some(rest) { risky.push(rest.cut(',').0) }
+  }
+
+  expect risky == ["helmet", "kettle", "kettle", "umbrella"]
+}
+
 test "the accounts still list a thing that's adrift" {
   var now = second_season_at(5)
   _ = now.play_week(lucky)
   expect printed((edit page) => accounts(edit page, now))[0]
     == "kettle*** adrift, and can't be pinched again this year"
+}
+
+test "in the last flood, what has floated off isn't promised back" {
+  var game = Game.new(3)
+  for _ in 1..6 { _ = say_or_fail(edit game, ["leave", "go"]) }
+  _ = say_or_fail(edit game, ["pinch boots, go", "wedge boots fig, leave", "go", "go", "go", "go"])
+  expect game.flood == 7
+  expect say(edit game, "ledger")[3] == "boots* adrift, and can't be pinched again this year"
 }
 
 test "the accounts list each shipped object once" {

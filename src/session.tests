@@ -2,42 +2,6 @@ import random
 import ./loot
 import ./fixtures { entries, likely_line, say, say_or_fail }
 
-fn loose_lines(screen: [Text]) -> List<Text> { screen.filter(line => line.starts_with("Loose: ")) }
-
-test "a fetch isn't urged at 8 in 10 of a pond" {
-  var game = Game.new(3)
-  _ = say_or_fail(edit game, ["pinch kettle, go", "wait 7", "wedge kettle kapok, leave", "go"])
-  expect loose_lines(say(edit game, "wait 7"))
-    == ["Loose: A rise would take the kettle, but fetching it risks a pond."]
-}
-
-test "a fetch from the fig is urged, though both channels have a warning" {
-  wedges = "wedge kettle fig, wedge boots rubber, leave"
-  var game = Game.new(3)
-  _ = say_or_fail(edit game, ["pinch kettle, pinch boots, go", "wait 7", wedges, "go"])
-  expect loose_lines(say(edit game, "wait 7")) == [
-    "Loose: Fetch the kettle now, before the river climbs past.",
-    "Loose: A rise would take the boots, but fetching it risks a pond.",
-  ]
-}
-
-test "only its own channel's warning makes a fetch risky, and it's still allowed" {
-  var game = Game.new(2)
-  _ = say_or_fail(edit game, [
-    "pinch kettle, pinch boots, go",
-    "wait 5",
-    "wedge kettle kapok, wedge boots rubber, leave",
-    "go",
-  ])
-  expect loose_lines(say(edit game, "wait 5")) == [
-    "Loose: A rise would take the kettle, but fetching it risks a pond.",
-    "Loose: Fetch the boots now, before the river climbs past.",
-  ]
-
-  expect say(edit game, "fetch kettle, fetch boots").filter(line => line.contains(" fetches "))
-    == ["Pipa fetches the boots", "Rosa fetches the kettle - 1 in 10 of a pond, costing 10%"]
-}
-
 test "a slip anywhere in a line cancels all of it" {
   var game = Game.new(1)
   reply = respond(edit game, each("p kettle, p moon, go", "p kettle, w boots fig, go", "go, go"))
@@ -151,14 +115,6 @@ test "leaving ends a flood, and the seventh ends the game" {
       expect respond(edit game, "go").page.text().contains("week 1:")
     }
   }
-}
-
-test "in the last flood, what has floated off isn't promised back" {
-  var game = Game.new(3)
-  for _ in 1..6 { _ = say_or_fail(edit game, ["leave", "go"]) }
-  _ = say_or_fail(edit game, ["pinch boots, go", "wedge boots fig, leave", "go", "go", "go", "go"])
-  expect game.flood == 7
-  expect say(edit game, "ledger")[3] == "boots* adrift, and can't be pinched again this year"
 }
 
 test "a whole game fits the terminal, and ends with the expedition going home" {

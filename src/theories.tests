@@ -1,5 +1,5 @@
 // Games in which Sir Ambrose predicts something, played a typed line at a time.
-import ./fixtures { say_or_fail }
+import ./fixtures { river_1661_lines, say_or_fail }
 import ./game { Game }
 
 // On river 3, this leaves one wedge in the first flood and the rest of the camp in the hoard.
@@ -123,81 +123,11 @@ test "three wedges in one week make a horizon, if their own stars are equal" {
 }
 
 test "a whole game meets all six predictions, and five prizes don't make a Law of Nature" {
-  orders = """
-    pipa pinch kettle, rosa pinch umbrella, go
-    pipa pinch umbrella, rosa pinch helmet, go
-    pipa pinch helmet, rosa pinch boots, go
-    rosa wedge kettle rubber, tuca wedge umbrella fig, go
-    rosa wedge helmet rubber, tuca wedge boots fig, go
-    go
-    go
-    pipa pinch theodolite, rosa pinch trousers, go
-    rosa wedge trousers kapok, pipa pinch theodolite, go
-    pipa pinch theodolite, rosa pinch marmalade, go
-    rosa wedge marmalade kapok, tuca fetch helmet, pipa fetch boots, go
-    rosa wedge helmet kapok, tuca fetch kettle, pipa fetch umbrella, go
-    rosa wedge kettle kapok, tuca wedge umbrella rubber, pipa wedge boots fig, go
-    pipa pinch theodolite, go
-    tuca wedge theodolite fig, go
-    go
-    pipa pinch bathtub, rosa pinch flag, go
-    rosa fetch trousers, pipa pinch monocle, go
-    rosa fetch marmalade, pipa pinch monocle, go
-    tuca wedge bathtub rubber, rosa wedge trousers fig, go
-    rosa fetch umbrella, tuca fetch boots, go
-    go
-    tuca wedge umbrella fig, go
-    go
-    rosa wedge boots fig, tuca wedge marmalade rubber, pipa wedge monocle kapok, go
-    rosa fetch umbrella, pipa pinch theodolite, go
-    pipa pinch theodolite, rosa pinch gramophone, go
-    tuca wedge theodolite rubber, rosa wedge gramophone fig, pipa pinch helmet, go
-    pipa pinch deckchair, rosa pinch soap, go
-    tuca wedge umbrella kapok, rosa wedge helmet rubber, pipa wedge flag fig, go
-    tuca wedge deckchair rubber, pipa pinch soap, go
-    rosa wedge soap rubber, go
-    go
-    go
-    rosa fetch boots, tuca fetch marmalade, pipa fetch monocle, go
-    rosa wedge boots kapok, pipa pinch kettle, go
-    rosa wedge marmalade kapok, pipa pinch bathtub, go
-    rosa wedge monocle kapok, pipa pinch portrait, go
-    rosa wedge kettle kapok, pipa pinch trousers, go
-    rosa fetch theodolite, tuca fetch gramophone, pipa pinch trousers, go
-    rosa fetch helmet, tuca fetch flag, pipa pinch cornet, go
-    rosa wedge theodolite kapok, tuca wedge bathtub fig, pipa fetch soap, go
-    rosa wedge gramophone kapok, tuca wedge portrait fig, pipa fetch deckchair, go
-    rosa wedge helmet rubber, go
-    tuca wedge trousers fig, pipa pinch slippers, go
-    go
-    rosa wedge soap kapok, pipa pinch clock, go
-    rosa wedge slippers rubber, tuca fetch marmalade, pipa pinch umbrella, go
-    rosa wedge marmalade rubber, tuca fetch kettle, pipa pinch wig, go
-    tuca wedge kettle kapok, rosa wedge clock rubber, pipa fetch trousers, go
-    rosa fetch helmet, tuca fetch theodolite, go
-    rosa wedge theodolite rubber, go
-    rosa wedge umbrella rubber, go
-    tuca wedge helmet fig, pipa pinch pudding, go
-    go
-    rosa wedge pudding rubber, tuca fetch soap, pipa pinch bathtub, go
-    rosa wedge soap kapok, tuca wedge trousers rubber, pipa pinch gramophone, go
-    rosa fetch slippers, pipa pinch portrait, go
-    rosa wedge slippers kapok, tuca wedge flag rubber, pipa pinch portrait, go
-    pipa pinch portrait, rosa pinch harmonium, go
-    rosa wedge bathtub kapok, tuca wedge gramophone rubber, pipa fetch helmet, go
-    tuca wedge portrait rubber, rosa wedge helmet fig, go
-    tuca wedge deckchair fig, go
-    tuca wedge cornet fig, pipa pinch harmonium, rosa pinch ladder, go
-    """
-
-  var game = Game.new(1661), dry_seasons = List<Text>(), risky = List<Text>()
-  for line in orders.lines() {
+  var game = Game.new(1661), dry_seasons = List<Text>()
+  for line in river_1661_lines.lines() {
     words = say_or_fail(edit game, [line])
     if game.is_dry() { dry_seasons.push(words) }
-    if words.cut_text("A rise would take the ").1 is some(rest) { risky.push(rest.cut(',').0) }
   }
-
-  expect risky == ["helmet", "kettle", "kettle", "umbrella"]
 
   expected: List<(Text, Text)> = [
     ("Found my kettle", "321 glee this year, and 321 in all"),

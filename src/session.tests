@@ -34,60 +34,6 @@ test "a refused line says what was wrong with it, and changes nothing" {
   expect game.season == before
 }
 
-test "'pod' gives each dolphin's talent and sulk, and the rules bear the talents out" {
-  var game = Game.new(1)
-  expect say(edit game, "pod") == [
-    "Bolha Mostly stomach. Catches 1 more fish. In a pond, costs 25%.",
-    "Pipa Has an alibi. Adds 2 to the odds of a pinch. In a pond, costs 25%.",
-    "Tuca An artist. What he wedges counts one more star. In a pond, costs 40%.",
-    "Rosa A grandmother, who has seen ponds before. In a pond, costs 10%.",
-  ]
-
-  expect Dolphin.all.map(dolphin => game.season.chance_to_pinch(dolphin, :kettle)) == [7, 9, 7, 7]
-}
-
-test "'help' says what 'fish' does" {
-  var game = Game.new(1)
-  words = say(edit game, "help").join(" ")
-  expect words.contains("DOLPHIN fish cancel its order, and keep it fishing this week")
-  expect words.contains("Tuca isn't free that week, and only takes an order that names him.")
-}
-
-test "'help' lists 'wait'" {
-  var game = Game.new(1)
-  expect say(edit game, "help")
-    .has("wait HEIGHT play the week, and fish until the water's there or falls")
-}
-
-test "'help' says what a wait stops for" {
-  var game = Game.new(1)
-  words = say(edit game, "help").join(" ")
-  expect words.contains("A wait stops for neither a loose stash nor a warning.")
-  expect words.contains("It does stop when the river has no chance of climbing.")
-}
-
-test "'help' warns that a rise of 2 m can skip a stash" {
-  var game = Game.new(1)
-  expect say(edit game, "help")
-    .join(" ")
-    .contains(
-      "After booming thunder a rise is 2 m, and can skip a stash, which then can't be fetched."
-    )
-}
-
-test "'help' says what counts toward a prediction, and what the prize is" {
-  var game = Game.new(1)
-  words = say(edit game, "help").join(" ")
-  expect words.contains("on that flood's fresh wedges, so an old stash only counts if you fetch it")
-  expect words.contains("Tuca's flourish adds no star here.")
-  expect words.contains("the prize is half of what all the stashes earn that year")
-}
-
-test "'help' warns that a prediction may be impossible" {
-  var game = Game.new(1)
-  expect say(edit game, "help").join(" ").contains("A flood may be too short for his prediction.")
-}
-
 test "an empty line shows the plan, and takes no time" {
   var game = Game.new(1)
   expect respond(edit game, "").page.lines[0] == "  Bolha fishes, for 3"

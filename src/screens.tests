@@ -231,6 +231,32 @@ test "only its own channel's warning makes a fetch risky, and it's still allowed
     == ["Pipa fetches the boots", "Rosa fetches the kettle - 1 in 10 of a pond, costing 10%"]
 }
 
+test "'look' keeps each Loose line after its fetch has been ordered" {
+  var game = Game.new(2)
+  _ = say_or_fail(edit game, [
+    "pinch kettle, pinch boots, go",
+    "wait 5",
+    "wedge kettle kapok, wedge boots rubber, leave",
+    "go",
+  ])
+
+  before = say(edit game, "wait 5")
+  after = say(edit game, "fetch kettle, fetch boots, look")
+  expect loose_lines(after) == [
+    "Loose: A rise would take the kettle, but fetching it risks a pond.",
+    "Loose: Fetch the boots now, before the river climbs past.",
+  ]
+
+  expect after[..before.size] == before
+  expect after[before.size..] == [
+    "Bolha fishes, for 3",
+    "Pipa fetches the boots",
+    "Tuca fishes, for 2",
+    "Rosa fetches the kettle - 1 in 10 of a pond, costing 10%",
+    "That leaves 10 fish.",
+  ]
+}
+
 test "a whole game on river 1661 says four times that a fetch risks a pond" {
   var game = Game.new(1661), risky = List<Text>()
   for line in river_1661_lines.lines() {

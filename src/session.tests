@@ -1,3 +1,4 @@
+// What any typed line gets: its refusal or its plan, and the end of the game.
 import random
 import ./loot
 import ./fixtures { entries, likely_line, say, say_or_fail }
@@ -24,6 +25,12 @@ test "a refused line says what was wrong with it, and changes nothing" {
     ("leav", "The pod doesn't know 'leav'. Try 'help'."),
     ("go on", "Say it like this: go."),
     ("tuca", "Say it like this: tuca fish, pinch, wedge or fetch."),
+    ("fish", "Say it like this: DOLPHIN fish."),
+    ("pinch the", "Say it like this: pinch THING."),
+    (
+      "xxxxxxxxxxxxxxxxxxxxxxxxxxxxxx",
+      "The pod doesn't know 'xxxxxxxxxxxxxxxxxxxxxxxx...'. Try 'help'.",
+    ),
   )
 
   var game = Game.new(1)
@@ -32,6 +39,32 @@ test "a refused line says what was wrong with it, and changes nothing" {
   reply = respond(edit game, line)
   expect reply.was_refused and reply.page.lines.join(" ") == words
   expect game.season == before
+}
+
+test "a taken fork, a pond and a closed channel are each given as the reason for a refusal" {
+  var game = Game.new(1)
+  _ = say_or_fail(edit game, ["Pinch the KETTLE, pinch the boots, g", "g", "g"])
+  expect say(edit game, "wedge kettle fig, wedge boots fig")
+    == ["The fig's fork at this height is taken by the kettle.", "Nothing on that line was done."]
+
+  _ = say_or_fail(edit game, ["Rosa wedge the kettle up in the kapok, go"])
+  expect say(edit game, "rosa fish") == ["Rosa is in a pond for the rest of the year."]
+  expect say(edit game, "wedge boots kapok")
+    == ["Nobody can reach the kapok, since the Needle has closed."]
+}
+
+test "'pod' and 'ledger' show no plan, though an order before them is taken" {
+  var game = Game.new(3), idle = Game.new(3)
+  query = each("pod", "ledger")
+  expect say(edit game, "pinch kettle, {query}") == say(edit idle, query)
+  expect not say(edit game, query).has("That leaves 7 fish.")
+  expect say(edit game, "") == [
+    "Bolha fishes, for 3",
+    "Pipa tries for the kettle, at 9 in 10",
+    "Tuca fishes, for 2",
+    "Rosa fishes, for 2",
+    "That leaves 7 fish.",
+  ]
 }
 
 test "an empty line shows the plan, and takes no time" {
@@ -49,6 +82,21 @@ test "in a dry season, an empty line shows no plan, and an order is refused" {
   expect respond(edit game, "pinch boots").page.lines == [dry]
   expect respond(edit game, "rosa fish, go").page.lines == [dry, "Nothing on that line was done."]
   expect say(edit game, "ledger")[0] == "kettle*** in the hoard, under a sunken log"
+}
+
+test "'quit' ends the game with the glee so far, unless something follows it" {
+  var game = Game.new(3)
+  _ = say_or_fail(edit game, ["pinch kettle, go", "wait 5", "wedge kettle kapok, leave"])
+  refused = respond(edit game, "quit, go")
+  expect not refused.is_last
+  expect refused.page.lines == [
+    "Nothing can follow 'go', 'wait', 'leave' or 'quit' on the same line.",
+    "Nothing on that line was done.",
+  ]
+
+  last = respond(edit game, "quit")
+  expect last.is_last
+  expect last.page.lines == ["The pod slips away downriver with 300 glee, admitting nothing."]
 }
 
 test "leaving ends a flood, and the seventh ends the game" {

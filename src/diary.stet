@@ -38,7 +38,7 @@ fn opening(flood: Flood) -> Text {
 const repeats_remarked_on = 2
 
 fn finds(game: Game) -> List<Text> {
-  fresh = game.season.ledger.stashes().filter(((_, stash)) => not stash.is_old)
+  fresh = Loot.all.filter_map(item => (item, try game.season.ledger.fresh_wedge(item)))
   var entries = List<Text>(), others = List<Loot>(), repeats = 0
   for (item, stash) in fresh.sorted_by(((_, stash)) => -stash.height) {
     spot = "{stash.height.with_noun("metre", "metres")} up the {stash.tree.name} tree"
@@ -153,7 +153,7 @@ fn verdict(game: Game) -> List<Text> {
 }
 
 fn conclusion(game: Game) -> List<Text> {
-  if not game.season.ledger.has_new_stash() {
+  if not game.season.ledger.has_fresh_wedge() {
     return ["Nothing new overhead. I put this down to firm leadership, and revise nothing."]
   }
 

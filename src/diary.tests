@@ -65,7 +65,7 @@ test "a remark on a second sighting has the old height right, and which way the 
   )
 }
 
-test "he gives each new stash its true height and tree, and dwells on only a few old friends" (
+test "he gives each fresh wedge its true height and tree, and dwells on only a few old friends" (
   seed: Int,
 ) {
   var game = Game.new(seed), last_seen = Map<Loot, Int>()

@@ -23,7 +23,7 @@ pub type Game {
   // moved on to the next theory by the dry season.
   claim 0 <= @theories <= @flood - if @season.river.stage == :dry { 0 } else { 1 }
   claim @season.prediction == prediction.of_theory(
-    @theories - if @season.river.stage == :dry and @season.ledger.has_new_stash() { 1 } else { 0 }
+    @theories - if @season.river.stage == :dry and @season.ledger.has_fresh_wedge() { 1 } else { 0 }
   )
 
 pub fn Game.new(seed: Int) -> Game {
@@ -107,7 +107,7 @@ pub fn Game.play_week(edit self) -> List<Event> {
 
   events = @season.play_week(Luck.draw(edit @rng))
   if @season.river.stage == :dry {
-    if @season.ledger.has_new_stash() { @theories += 1 }
+    if @season.ledger.has_fresh_wedge() { @theories += 1 }
     @glee += @tally().earned
   }
 

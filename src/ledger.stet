@@ -37,7 +37,12 @@ pub fn Ledger.stashes(self) -> List<(Loot, Stash)> {
   Loot.all.filter_map(item => if @place(item) is :wedged(stash) { (item, stash) } else { none })
 }
 
-// For each thing, the stash that it has been put in during this flood, if it's still there.
+// The stash that this thing has been put in during this flood, if it's still there.
+pub fn Ledger.fresh_wedge(self, item: Loot) -> Stash? {
+  if @place(item) is :wedged(stash) and not stash.is_old { stash } else { none }
+}
+
+// For each thing, its fresh wedge.
 pub type Wedges = [Stash?; loot.count]
 
 pub fn Ledger.fresh_wedges(self) -> Wedges {
@@ -49,16 +54,11 @@ pub fn Ledger.fresh_wedges(self) -> Wedges {
   }
 
   var fresh: Wedges = [none; loot.count]
-  for at, place in @places {
-    if place is :wedged(stash) and not stash.is_old { fresh[at] = stash }
-  }
-
+  for item in Loot.all { fresh[Int(item)] = @fresh_wedge(item) }
   fresh
 }
 
-pub fn Ledger.has_new_stash(self) -> Bool {
-  Loot.all.any(item => @place(item) is :wedged(stash) and not stash.is_old)
-}
+pub fn Ledger.has_fresh_wedge(self) -> Bool { Loot.all.any(item => @fresh_wedge(item) is not none) }
 
 pub spec fn Ledger.is_free(self, tree: Tree, height: Height) -> Bool {
   every at in 0..loot.count {

@@ -13,6 +13,12 @@ pub table Tree | fame: Int | channel: Channel? {
 // A stash is old once it has been through a dry season, which shrinks the wood that grips it.
 pub data Stash { tree: Tree, height: Height, has_flourish: Bool = false, is_old: Bool = false }
 
+// The stash that a wedge would make this week. The claims spell it out for themselves, to check
+// this.
+pub fn Stash.fresh(tree: Tree, water: River, has_flourish: Bool) -> Stash {
+  Stash { tree, height: water.level, has_flourish }
+}
+
 pub type Place = england | camp | hoard | wedged(Stash) | adrift
 
 pub type Ledger { places: [Place; loot.count] }
@@ -92,7 +98,7 @@ pub fn Ledger.wedge(edit self, item: Loot, tree: Tree, water: River, has_flouris
   proved require @place(item) == :hoard, @is_free(tree, water.level)
   claim only_moves(old self, self, item, :wedged(Stash { tree, height: water.level, has_flourish }))
 
-  @places[Int(item)] = :wedged(Stash { tree, height: water.level, has_flourish })
+  @places[Int(item)] = :wedged(Stash.fresh(tree, water, has_flourish))
 }
 
 pub fn Ledger.fetch(edit self, item: Loot, water: River) {

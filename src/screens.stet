@@ -169,7 +169,7 @@ fn task(now: Season, dolphin: Dolphin) -> Text {
     }
     :pinch(item) => "tries for the {item.name}, at {now.chance_to_pinch(dolphin, item)} in 10"
     :wedge(item, tree) => {
-      stash = ledger.Stash { tree, height: now.river.level, has_flourish: dolphin.has_flourish }
+      stash = ledger.Stash.fresh(tree, now.river, dolphin.has_flourish)
       "wedges the {item.name} in the {tree.name}, for {glee.of_stash(item, stash)} glee{danger}"
     }
     :fetch(item) => "fetches the {item.name}{danger}"

@@ -170,11 +170,7 @@ fn Season.planned_wedges(self) -> Wedges {
   var fresh = @ledger.fresh_wedges()
   for dolphin in Dolphin.all {
     match @task(dolphin) {
-      :wedge(item, tree) => fresh[Int(item)] = Stash {
-        tree,
-        height: @river.level,
-        has_flourish: dolphin.has_flourish,
-      }
+      :wedge(item, tree) => fresh[Int(item)] = Stash.fresh(tree, @river, dolphin.has_flourish)
       :fetch(item) => fresh[Int(item)] = none
       :fish | :pinch(_) => {}
     }

@@ -101,6 +101,8 @@ spec fn fits_in_ledger(word: Str, item: Loot, book: Ledger) -> Bool {
   book.place(item) != :england and item.name.starts_with(word)
 }
 
+// `parse_item` filters twice, by arrival and then by name, while its claim asks both at once. The
+// prover needs this lemma to see that they find the same things.
 proof fn arrivals_that_fit(word: Str, items: [Loot], book: Ledger) {
   spec arrived = items.filter(item => book.place(item) != :england)
   claim arrived.filter(item => item.name.starts_with(word))

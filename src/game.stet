@@ -86,8 +86,10 @@ pub fn Game.assign(edit self, dolphin: Dolphin, task: Task) {
   @season.assign(dolphin, task)
 }
 
-// Only the claim below uses this.
-fn played(take now: Season, take rng: random.Rng) -> (Season, random.Rng, List<Event>) {
+// A claim can't call a method that edits, so this rolls the dice and plays the season's week on
+// copies, for it to compare with.
+spec fn season_after_week(start: Season, dice: random.Rng) -> (Season, random.Rng, List<Event>) {
+  var now = start, rng = dice
   luck = Luck.draw(edit rng)
   events = now.play_week(luck)
   (now, rng, events)
@@ -103,7 +105,7 @@ pub fn Game.play_week(edit self) -> List<Event> {
   claim every dolphin: Dolphin { @season.order(dolphin) is none }
 
   // The season is played once, on fresh dice, so its own claims hold of the game.
-  claim identical((@season, @rng, result), played(old @season, old @rng))
+  claim identical((@season, @rng, result), season_after_week(old @season, old @rng))
 
   events = @season.play_week(Luck.draw(edit @rng))
   if @season.river.stage == :dry {

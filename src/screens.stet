@@ -80,6 +80,8 @@ table omen(channel: Channel) -> Str {
   :needle => "Driftwood is knocking in the Needle"
 }
 
+// A wait passes just the channels that closed in a week that it doesn't show, since it leaves out
+// the warnings that came to nothing. Every other caller wants them all.
 pub fn warnings(edit page: Page, water: River, channels: [Channel] = Channel.all) {
   for tree in ledger.Tree.all {
     if tree.channel is some(channel)

@@ -283,7 +283,9 @@ spec fn Season.is_done(self, dolphin: Dolphin, face: Roll, after: Ledger) -> Boo
   }
 }
 
-fn flowed(take water: River, weather: Weather) -> River {
+// A claim can't call a method that edits, so this runs `flow` on a copy for it to compare with.
+spec fn river_after_week(start: River, weather: Weather) -> River {
+  var water = start
   water.flow(weather)
   water
 }
@@ -307,7 +309,7 @@ proof fn plan_comes_true(start: Season, luck: Luck, level: Height, after: Ledger
 
 pub fn Season.play_week(edit self, luck: Luck) -> List<Event> {
   // The river moves once, so its own claims hold of the week.
-  claim @river == flowed(old @river, luck.weather)
+  claim @river == river_after_week(old @river, luck.weather)
   claim @week == old @week + 1
 
   // Every order is carried out, each raider rolls its own die, and no order lasts into next week.

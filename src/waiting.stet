@@ -17,8 +17,10 @@ spec fn is_done_waiting(game: Game, height: Height) -> Bool {
   game.season.river.level >= height or game.season.river.chance_of_rise() == 0
 }
 
-// Only the claims use this. It's what `go` does to a game that isn't dry.
-fn after_go(take game: Game) -> Game {
+// A claim can't call a method that edits, so this does what `go` does on a copy, for it to compare
+// with. The game never runs it. It isn't a `spec fn`, as `season_after_week` is, because the prover
+// would then have to show that adding up the glee can't overflow.
+fn game_after_week_for_claims(take game: Game) -> Game {
   _ = game.play_week()
   game
 }
@@ -26,7 +28,7 @@ fn after_go(take game: Game) -> Game {
 spec fn after_weeks(start: Game, weeks: Int) -> Game {
   if weeks <= 0 { return start }
   before = after_weeks(start, weeks - 1)
-  if before.is_dry() { before } else { after_go(before) }
+  if before.is_dry() { before } else { game_after_week_for_claims(before) }
 }
 
 pub fn wait_for_water(edit page: Page, edit game: Game, height: Height) {
@@ -65,7 +67,8 @@ fn play_unseen(edit page: Page, edit game: Game) {
   page.verbatim(news.lines)
 }
 
-// The skipped weeks aren't drawn, but their channels still give warning.
+// The rest of a flood, after `leave`. The weeks aren't drawn, but their channels still give
+// warning.
 pub fn fish_until_dry(edit page: Page, edit game: Game) {
   proved require every dolphin: Dolphin { game.season.order(dolphin) is none }
 

@@ -60,7 +60,10 @@ pub fn Ledger.fresh_wedges(self) -> Wedges {
   }
 
   var fresh: Wedges = [none; loot.count]
-  for item in Loot.all { fresh[Int(item)] = @fresh_wedge(item) }
+  for item in Loot.all {
+    if @fresh_wedge(item) is some(stash) { fresh[Int(item)] = stash }
+  }
+
   fresh
 }
 

@@ -10,7 +10,8 @@ None.
 4. A channel never closes without a warning that week, and a dolphin is only stranded if I sent it
    through a channel that had one. In a week that a wait doesn't show, a channel that closes has its
    WARNING printed before that week's news, and other warnings are left out.
-5. A triumph stays up until I fetch it, or a later flood rises above it.
+5. A triumph stays up until I fetch it, or any later flood rises above it, whatever the crest of the
+   year when it was wedged.
 6. In any one tree, a higher hiding place earns a stash more glee of its own, all else being equal.
    Who does the wedging may outweigh it. The prize for proving him right is separate, and low wedges
    may win it.
@@ -39,32 +40,28 @@ None.
     yet to arrive means that thing, and any other gets "The expedition owns nothing called" it.
 
 ## Other rules that a player would notice
-The game's `help` and `pod` give the rules for glee, predictions, fish, ponds and each dolphin.
-Besides those:
-- Every flood reaches at least 5 m and at most 15 m. Later floods tend to be bigger.
+README.md says how to play, and the game's `help` and `pod` give the rules for glee, predictions,
+fish, ponds and each dolphin. Besides those:
+- No flood rises above 15 m.
 - The odds are printed beside the signs. The height of the crest is never shown ahead of time.
 - A warning gives odds, and is no promise that the channel will close.
-- A fresh wedge holds under water, and loosens over the dry season.
-- Any later flood that rises above an old stash floats it, whatever the crest of the year when it
-  was wedged.
 - The river climbs 1 m a week, or 2 m after booming thunder. So it can skip an old stash's height,
   and then that stash can't be fetched.
 - Heights are compared within one tree, and the deeper trees multiply the glee. So a kettle 5 m up
   the kapok earns more than one 8 m up the fig.
-- Once the river turns it never climbs again. It falls 1 m, then 2 m, and then the forest is dry.
-- Channels never close while the water is climbing, and reopen with the next flood. The fig needs none.
+- Channels never close while the water is climbing. The fig needs none.
 - Each raid, even a failed one, takes 1 off the odds of the next week's pinches.
 - A thing that's pinched or fetched can be wedged from the next week on. A fork that's being emptied
   can't be refilled in the same week.
 - The hoard is kept from year to year and earns nothing.
 - Each flood starts with 4 fish and a fed pod, so a short supper in the last week costs nothing, and
   the plan says so.
-- What floats loose earns nothing that year, and can be pinched again in the next flood.
-- A stranded dolphin's wedge or fetch still counts. It feeds itself, and is back for the next flood.
+- What floats loose earns nothing that year.
+- A stranded dolphin's wedge or fetch still counts. It feeds itself.
 - Each sulker's share of the glee is rounded down, and an old stash's half is rounded up.
-- The surveyor revises his theory in each dry season with a new stash, even if it isn't the kettle.
-- A flood has the prediction of his latest theory when it began, so there's none before his first
-  theory, and one stands for another flood if he revises nothing. Theories 1 to 6 predict:
+- The surveyor revises his theory in each dry season with a fresh wedge, even if it isn't the kettle.
+- There's no prediction before his first theory, and one stands for another flood if he revises
+  nothing. Theories 1 to 6 predict:
   1. a ringleader: a three-star thing above two lesser ones in one tree (lesser is fewer stars)
   2. a horizon: three things with equal stars at one height
   3. a hedge: something at 3 m or lower in every tree
@@ -78,8 +75,7 @@ Besides those:
 - The diary gives his verdict after a flood with a prediction. Once he has a theory, each diary but
   the seventh ends with next year's prediction.
 - The ranks take 0, 1, 5,000, 10,000 and, for Law of Nature, 18,000 glee.
-- `rosa fish` is an order like any other. It replaces the one that she has, a later one that names her
-  replaces it, and it lapses when the week is played. The plan says "fishes as ordered".
+- The plan says "fishes as ordered" of a dolphin that was told to fish.
 - A dolphin is free if it has no order and isn't in a pond. An order that names no dolphin goes to
   whoever already has that thing to see to, and otherwise to the first who's free of:
   - for a pinch: Pipa, Rosa, Tuca, Bolha
@@ -88,6 +84,5 @@ Besides those:
 - If that leaves nobody, the line is refused with "Nobody is free". In a hungry week, the refusal is
   that the pod is too hungry, whoever is free.
 - A wait's HEIGHT is 1 to 15, in digits with no sign, and may have leading zeros.
-- In a dry season, `leave` starts the next flood, as `go` does.
 - `go`, `wait`, `leave` and `quit` have to be last on their line, so nobody is sent into a week unseen.
-- The end of the input quits. Nothing is saved.
+- The end of the input quits.
